@@ -1,0 +1,16 @@
+# Notes
+
+## Open questions
+- SPEC.md doesn't say what to do about a device that is lost for good. It says that a tombstone
+  waits for every enrolled device "however long one stays away", so there is no way to retire one,
+  and the others keep their tombstones from then on.
+
+## Rules that must always hold
+1. **No two picks share a tag,** whichever devices made them, and however often those crashed.
+2. **Unpicking removes only what I had seen.** If someone picks a photo while I remove it, their
+   pick wins. A pick is never lost in any other way.
+3. **What was removed stays removed,** unless someone picks it again, even if an old message turns
+   up after its tombstone is gone.
+4. **Devices that have caught up show the same favorites.**
+5. **A tombstone is kept until every enrolled device has acknowledged it,** however long one stays
+   away. Then it is thrown away.
