@@ -7,6 +7,15 @@ pub type Photo = Text
 // touch a pick that was made elsewhere meanwhile.
 pub data Tombstone { photo: Photo, tags: Set<Tag> }
 
+// A message stands alone, so it can be lost, repeated or overtaken by a later one.
+pub data Message {
+  from: DeviceId,
+  to: DeviceId,
+  seen: Version,
+  picks: Map<Tag, Photo>,
+  tombstones: Map<Tag, Tombstone>,
+}
+
 pub type Device {
   pub readonly id: DeviceId,
 
@@ -44,6 +53,28 @@ pub fn Device.unpick(edit self, photo: Str) -> Tag? {
   @picks.retain((tag, _) => not tags.has(tag))
   @tombstones[removal] = Tombstone { photo, tags }
   removal
+}
+
+pub fn Device.message_for(self, peer: DeviceId) -> Message {
+  Message { from: @id, to: peer, seen: @seen, picks: @picks, tombstones: @tombstones }
+}
+
+// Only takes the changes that this device has never seen. A pick that it has seen and no longer
+// holds was removed, so an old message can't bring it back, with or without its tombstone.
+pub fn Device.receive(edit self, message: Message) {
+  require message.to == @id
+
+  for tag, photo in message.picks {
+    if not @seen.has(tag) { @picks[tag] = photo }
+  }
+
+  for removal, tombstone in message.tombstones {
+    if @seen.has(removal) { continue }
+    for tag in tombstone.tags { @picks.swap_remove(tag) }
+    @tombstones[removal] = tombstone
+  }
+
+  @seen.add_all(message.seen)
 }
 
 fn Device.tags_of(self, photo: Str) -> Set<Tag> {
