@@ -14,3 +14,7 @@
 4. **Devices that have caught up show the same favorites.**
 5. **A tombstone is kept until every enrolled device has acknowledged it,** however long one stays
    away. Then it is thrown away.
+
+## Other rules
+- Picking a photo that is already a favorite is a new pick, and beats a simultaneous removal.
+- Unpicking a photo that isn't a favorite on that device does nothing, and leaves no tombstone.

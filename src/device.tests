@@ -1,7 +1,7 @@
 fn tell(from: Device, edit to: Device) { to.receive(from.message_for(to.id)) }
 
 test "a photo is listed once, however often it was picked" {
-  var ann = Device.new(0)
+  var ann = Device.new(0, 2)
   first = ann.pick("veil")
   _ = ann.pick("cake")
   expect ann.pick("veil") != first
@@ -9,23 +9,24 @@ test "a photo is listed once, however often it was picked" {
 }
 
 test "a tombstone names the photo's tags and no others" {
-  var ann = Device.new(0)
+  var ann = Device.new(0, 2)
   first = ann.pick("veil")
   _ = ann.pick("cake")
   second = ann.pick("veil")
   removal = ann.unpick("veil") else panic("veil was a favorite")
-  expect ann.tombstones[removal] == Tombstone { photo: "veil", tags: Set.of([first, second]) }
+  expect ann.ledger.tombstones[removal]
+    == Tombstone { photo: "veil", tags: Set.of([first, second]) }
   expect ann.favorites() == ["cake"]
 }
 
 test "unpicking a photo that isn't a favorite changes nothing" {
-  var ann = Device.new(0)
+  var ann = Device.new(0, 2)
   expect ann.unpick("veil") is none
-  expect ann == Device.new(0)
+  expect ann == Device.new(0, 2)
 }
 
 test "a removed photo can be picked again, under a new tag" {
-  var ann = Device.new(0)
+  var ann = Device.new(0, 2)
   first = ann.pick("veil")
   _ = ann.unpick("veil")
   expect ann.pick("veil") != first
@@ -33,7 +34,7 @@ test "a removed photo can be picked again, under a new tag" {
 }
 
 test "a pick beats a simultaneous removal, whichever arrives first" {
-  var ann = Device.new(0), ben = Device.new(1)
+  var ann = Device.new(0, 2), ben = Device.new(1, 2)
   _ = ann.pick("veil")
   tell(ann, edit ben)
   _ = ann.unpick("veil")
@@ -45,7 +46,7 @@ test "a pick beats a simultaneous removal, whichever arrives first" {
 }
 
 test "a removal beats the picks that it has seen" {
-  var ann = Device.new(0), ben = Device.new(1)
+  var ann = Device.new(0, 2), ben = Device.new(1, 2)
   _ = ann.pick("veil")
   _ = ben.pick("veil")
   tell(ben, edit ann)
@@ -55,7 +56,7 @@ test "a removal beats the picks that it has seen" {
 }
 
 test "a pick that arrives after its own removal is ignored" {
-  var ann = Device.new(0), ben = Device.new(1)
+  var ann = Device.new(0, 2), ben = Device.new(1, 2)
   _ = ann.pick("veil")
   overtaken = ann.message_for(ben.id)
   _ = ann.unpick("veil")
@@ -65,7 +66,7 @@ test "a pick that arrives after its own removal is ignored" {
 }
 
 test "a repeated message changes nothing" {
-  var ann = Device.new(0), ben = Device.new(1)
+  var ann = Device.new(0, 2), ben = Device.new(1, 2)
   _ = ann.pick("veil")
   _ = ann.pick("cake")
   _ = ann.unpick("cake")
@@ -73,4 +74,64 @@ test "a repeated message changes nothing" {
   before = ben
   tell(ann, edit ben)
   expect ben == before
+}
+
+test "a message leaves out what its recipient has acknowledged" {
+  var ann = Device.new(0, 3), ben = Device.new(1, 3)
+  _ = ann.pick("veil")
+  _ = ann.pick("cake")
+  _ = ann.unpick("cake")
+  tell(ann, edit ben)
+  tell(ben, edit ann)
+  _ = ann.pick("rings")
+  expect ann.message_for(ben.id).news.picks.values() == ["rings"]
+  expect ann.message_for(ben.id).news.tombstones.is_empty()
+  expect ann.message_for(2).news.tombstones.size == 1
+}
+
+test "a tombstone waits for a device that is away, and acknowledgments are passed on" {
+  var studio = Device.new(0, 3), ann = Device.new(1, 3), ben = Device.new(2, 3)
+  _ = ann.pick("veil")
+  _ = ann.unpick("veil")
+  for _ in 0..100 {
+    tell(ann, edit studio)
+    tell(studio, edit ann)
+  }
+
+  expect studio.ledger.tombstones.size == 1 and ann.ledger.tombstones.size == 1
+
+  // Ann and Ben never meet.
+  tell(studio, edit ben)
+  tell(ben, edit studio)
+  tell(studio, edit ann)
+  expect [studio, ann, ben].all(device => device.ledger.tombstones.is_empty())
+}
+
+test "an old message brings nothing back after the tombstone is gone" {
+  var ann = Device.new(0, 2), ben = Device.new(1, 2)
+  _ = ann.pick("veil")
+  stale = ann.message_for(ben.id)
+  _ = ann.unpick("veil")
+  tell(ann, edit ben)
+  expect ben.ledger.tombstones.is_empty()
+  ben.receive(stale)
+  expect ben.favorites() == []
+}
+
+test "an old tombstone spares a later pick, and isn't stored again" {
+  var ann = Device.new(0, 2), ben = Device.new(1, 2)
+  _ = ann.pick("veil")
+  _ = ann.unpick("veil")
+  stale = ann.message_for(ben.id)
+  ben.receive(stale)
+  _ = ben.pick("veil")
+  ben.receive(stale)
+  expect ben.favorites() == ["veil"] and ben.ledger.tombstones.is_empty()
+}
+
+test "a device that is enrolled alone keeps no tombstones" {
+  var ann = Device.new(0, 1)
+  _ = ann.pick("veil")
+  expect ann.unpick("veil") is not none
+  expect ann.ledger.tombstones.is_empty()
 }
