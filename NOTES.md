@@ -18,3 +18,4 @@
 ## Other rules
 - Picking a photo that is already a favorite is a new pick, and beats a simultaneous removal.
 - Unpicking a photo that isn't a favorite on that device does nothing, and leaves no tombstone.
+- A device that crashes while it's offline is still offline when it restarts.

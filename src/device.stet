@@ -33,9 +33,12 @@ pub data Message {
 
 pub type Device {
   pub readonly id: DeviceId,
+
+  // This is on disk. A change to it is saved whole before the device shows it or sends anything, so
+  // a crash can't take back a tag or an acknowledgment.
   pub readonly ledger: Ledger,
 
-  // For each enrolled device, the changes that it's known to have seen.
+  // For each enrolled device, the changes that it's known to have seen. This is only in memory.
   pub readonly acks: List<Version>,
 }
 
@@ -88,6 +91,10 @@ pub fn Device.receive(edit self, message: Message) {
   @acks[message.from].add_all(message.news.seen)
   @discard_tombstones()
 }
+
+// Without its acknowledgments, a device sends more and keeps tombstones longer, until it hears from
+// the others again.
+pub fn Device.lose_memory(edit self) { @acks = List.filled(@acks.size, Version.new()) }
 
 // Whether this device still lacks that peer's acknowledgment of a change.
 pub fn Device.is_waiting_for(self, peer: DeviceId, tag: Tag) -> Bool {

@@ -1,0 +1,84 @@
+// The enrolled devices and the messages between them. The caller decides what happens next, so any
+// message can be lost, repeated, or held back for as long as it likes.
+import ./device { Device, Message }
+import ./version { DeviceId, Tag }
+
+// Messages are numbered from 1, in the order that they were sent.
+pub type MessageId = Size
+
+// The two are independent: a device that crashes while it's offline restarts offline.
+pub data Status { is_online: Bool = true, is_running: Bool = true }
+
+pub fn Status.is_reachable(self) -> Bool { @is_online and @is_running }
+
+// Something that can't happen in the network's present state. It changes nothing.
+pub type Refusal = crashed(DeviceId) | offline(DeviceId) | to_itself | not_in_flight(MessageId)
+
+pub type Network {
+  pub readonly devices: List<Device>,
+  pub readonly statuses: List<Status>,
+  pub readonly in_flight: Map<MessageId, Message>,
+  pub readonly sent_count: Size,
+}
+
+pub fn Network.new(device_count: Size) -> Network {
+  Network {
+    devices: List.filled_by(device_count, id => Device.new(id, device_count)),
+    statuses: List.filled(device_count, Status {}),
+    in_flight: Map(),
+    sent_count: 0,
+  }
+}
+
+pub fn Network.pick(edit self, id: DeviceId, photo: Str) -> Tag {
+  @check_running(id)
+  @devices[id].pick(photo)
+}
+
+// Returns the tombstone's tag, or none if the photo isn't a favorite on that device.
+pub fn Network.unpick(edit self, id: DeviceId, photo: Str) -> Tag? {
+  @check_running(id)
+  @devices[id].unpick(photo)
+}
+
+// A sender can't tell whether its recipient is reachable.
+pub fn Network.send(edit self, from: DeviceId, to: DeviceId) -> MessageId {
+  if from == to { fail Refusal.to_itself }
+  @check_reachable(from)
+  @sent_count += 1
+  @in_flight[@sent_count] = @devices[from].message_for(to)
+  @sent_count
+}
+
+// A copy of the message arrives, and the message stays in flight until it's dropped. Returns false
+// if the copy was lost because its recipient was offline or crashed.
+pub fn Network.deliver_copy(edit self, id: MessageId) -> Bool {
+  message = @in_flight.get(id) else fail Refusal.not_in_flight(id)
+  if not @statuses[message.to].is_reachable() { return false }
+  @devices[message.to].receive(message)
+  true
+}
+
+pub fn Network.drop(edit self, id: MessageId) {
+  _ = @in_flight.swap_remove(id) else fail Refusal.not_in_flight(id)
+}
+
+pub fn Network.set_online(edit self, id: DeviceId, is_online: Bool) {
+  @statuses[id].is_online = is_online
+}
+
+pub fn Network.crash(edit self, id: DeviceId) {
+  @statuses[id].is_running = false
+  @devices[id].lose_memory()
+}
+
+pub fn Network.restart(edit self, id: DeviceId) { @statuses[id].is_running = true }
+
+fn Network.check_running(self, id: DeviceId) {
+  if not @statuses[id].is_running { fail Refusal.crashed(id) }
+}
+
+fn Network.check_reachable(self, id: DeviceId) {
+  @check_running(id)
+  if not @statuses[id].is_online { fail Refusal.offline(id) }
+}

@@ -1,0 +1,60 @@
+fn Network.send_now(edit self, from: DeviceId, to: DeviceId) {
+  id = @send(from, to)
+  expect @deliver_copy(id)
+  @drop(id)
+}
+
+test "a device that is offline can pick, but can't send or receive" {
+  var network = Network.new(2)
+  network.set_online(0, false)
+  _ = network.pick(0, "veil")
+  _ = network.pick(1, "cake")
+  expect network.send(0, 1) fails :offline(0)
+  id = network.send(1, 0)
+  expect not network.deliver_copy(id)
+  expect network.devices[0].favorites() == ["veil"]
+
+  network.set_online(0, true)
+  expect network.deliver_copy(id)
+  expect network.devices[0].favorites() == ["cake", "veil"]
+}
+
+test "a device that has crashed does nothing until it restarts" {
+  var network = Network.new(2)
+  before = network.pick(0, "veil")
+  network.crash(0)
+  expect network.pick(0, "cake") fails :crashed(0)
+  expect network.unpick(0, "veil") fails :crashed(0)
+  expect network.send(0, 1) fails :crashed(0)
+  id = network.send(1, 0)
+  expect not network.deliver_copy(id)
+
+  network.restart(0)
+  expect network.pick(0, "cake") != before
+  expect network.devices[0].favorites() == ["cake", "veil"]
+}
+
+test "a crash loses acknowledgments, so a tombstone waits for them again" {
+  var network = Network.new(3)
+  _ = network.pick(0, "veil")
+  _ = network.unpick(0, "veil")
+  network.send_now(0, 1)
+  network.send_now(0, 2)
+  network.send_now(1, 0)
+  network.crash(0)
+  network.restart(0)
+  network.send_now(2, 0)
+  expect network.devices[0].ledger.tombstones.size == 1
+
+  network.send_now(1, 0)
+  expect network.devices[0].ledger.tombstones.is_empty()
+}
+
+test "only a message that is in flight can arrive or be dropped" {
+  var network = Network.new(2)
+  expect network.send(0, 0) fails :to_itself
+  expect network.send(0, 1) == 1
+  network.drop(1)
+  expect network.deliver_copy(1) fails :not_in_flight(1)
+  expect network.drop(1) fails :not_in_flight(1)
+}
