@@ -63,6 +63,25 @@ pub fn Network.drop(edit self, id: MessageId) {
   _ = @in_flight.swap_remove(id) else fail Refusal.not_in_flight(id)
 }
 
+// Two devices swap their changes and acknowledge them, over a connection that doesn't fail.
+pub fn Network.sync(edit self, a: DeviceId, b: DeviceId) {
+  if a == b { fail Refusal.to_itself }
+  @check_reachable(a)
+  @check_reachable(b)
+  @tell(a, b)
+  @tell(b, a)
+  @tell(a, b)
+}
+
+// All the reachable devices catch up with each other. Messages that are in flight stay there.
+pub fn Network.settle(edit self) {
+  hub = @statuses.find_where(status => status.is_reachable()) else return
+
+  // The first round spreads the changes, and the second spreads their acknowledgments.
+  @relay_through(hub)
+  @relay_through(hub)
+}
+
 pub fn Network.set_online(edit self, id: DeviceId, is_online: Bool) {
   @statuses[id].is_online = is_online
 }
@@ -73,6 +92,21 @@ pub fn Network.crash(edit self, id: DeviceId) {
 }
 
 pub fn Network.restart(edit self, id: DeviceId) { @statuses[id].is_running = true }
+
+fn Network.relay_through(edit self, hub: DeviceId) {
+  for id in 0..@devices.size {
+    if id != hub and @statuses[id].is_reachable() { @tell(id, hub) }
+  }
+
+  for id in 0..@devices.size {
+    if id != hub and @statuses[id].is_reachable() { @tell(hub, id) }
+  }
+}
+
+fn Network.tell(edit self, from: DeviceId, to: DeviceId) {
+  message = @devices[from].message_for(to)
+  @devices[to].receive(message)
+}
 
 fn Network.check_running(self, id: DeviceId) {
   if not @statuses[id].is_running { fail Refusal.crashed(id) }

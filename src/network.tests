@@ -58,3 +58,43 @@ test "only a message that is in flight can arrive or be dropped" {
   expect network.deliver_copy(1) fails :not_in_flight(1)
   expect network.drop(1) fails :not_in_flight(1)
 }
+
+test "one sync carries changes and acknowledgments both ways" {
+  var network = Network.new(2)
+  for id in 0..2 {
+    _ = network.pick(id, "keep{id}")
+    _ = network.pick(id, "drop{id}")
+    _ = network.unpick(id, "drop{id}")
+  }
+
+  network.sync(0, 1)
+  for device in network.devices {
+    expect device.favorites() == ["keep0", "keep1"] and device.ledger.tombstones.is_empty()
+  }
+
+  network.crash(1)
+  expect network.sync(0, 1) fails :crashed(1)
+  expect network.sync(1, 0) fails :crashed(1)
+  expect network.sync(0, 0) fails :to_itself
+}
+
+test "settling leaves out a device that is away, and tombstones wait for it" {
+  away = each(0..4)
+  var network = Network.new(4)
+  _ = network.pick(0, "veil")
+  _ = network.pick(3, "cake")
+  network.settle()
+  network.set_online(away, false)
+  _ = network.unpick((away + 3) % 4, "veil")
+  network.settle()
+  for id, device in network.devices {
+    expect device.favorites() == if id == away { ["cake", "veil"] } else { ["cake"] }
+    expect device.ledger.tombstones.size == if id == away { 0 } else { 1 }
+  }
+
+  network.set_online(away, true)
+  network.settle()
+  for device in network.devices {
+    expect device.favorites() == ["cake"] and device.ledger.tombstones.is_empty()
+  }
+}
