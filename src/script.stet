@@ -1,0 +1,115 @@
+// The language that drives the network: a line that enrolls the devices, then a step on each line.
+import ./device { Photo }
+import ./network { MessageId }
+import ./version { DeviceId }
+
+pub type Step =
+  | pick(DeviceId, Photo)
+  | unpick(DeviceId, Photo)
+  | send(from: DeviceId, to: DeviceId)
+  | deliver(MessageId)
+  | repeat(MessageId)
+  | lose(MessageId)
+  | offline(DeviceId)
+  | online(DeviceId)
+  | crash(DeviceId)
+  | restart(DeviceId)
+  | sync(DeviceId, DeviceId)
+  | settle
+  | show
+
+table Usage | operands: Str {
+  pick      | " DEVICE PHOTO"
+  unpick    | " DEVICE PHOTO"
+  send      | " FROM TO"
+  deliver   | " MESSAGE"
+  repeat    | " MESSAGE"
+  lose      | " MESSAGE"
+  offline   | " DEVICE"
+  online    | " DEVICE"
+  crash     | " DEVICE"
+  restart   | " DEVICE"
+  sync      | " DEVICE DEVICE"
+  settle    | ""
+  show      | ""
+}
+
+pub data Mistake { message: Text }
+
+// The names of the enrolled devices. A name's position is its device's id.
+pub type Roster { names: Set<Text> }
+
+// A comment starts at a word that begins with #.
+pub fn words_of(line: Str) -> List<Str> {
+  var words = line.words().list()
+  if words.find_where(word => word.starts_with("#")) is some(at) { words.truncate(at) }
+  words
+}
+
+pub fn Roster.parse(words: [Str]) -> Roster {
+  ["devices", _, ..] = words else fail Mistake { message: "expected devices NAME... first" }
+  var names = Set<Text>()
+  for name in words[1..] {
+    if not names.add(name) { fail Mistake { message: "{name} is enrolled twice" } }
+  }
+
+  Roster { names }
+}
+
+pub fn Roster.size(self) -> Size { @names.size }
+
+pub fn Roster.name(self, id: DeviceId) -> Str { @names.key_at(id) }
+
+pub fn Roster.line(self) -> Text { "devices {@names.keys().join(" ")}" }
+
+fn Roster.id(self, name: Str) -> DeviceId {
+  @names.position(name) else fail Mistake { message: "{name} isn't enrolled" }
+}
+
+pub fn Step.parse(words: [Str], roster: Roster) -> Step {
+  require words.size > 0
+
+  match words {
+    ["pick", device, photo] => :pick(roster.id(device), photo)
+    ["unpick", device, photo] => :unpick(roster.id(device), photo)
+    ["send", from, to] => :send(roster.id(from), roster.id(to))
+    ["deliver", message] => :deliver(parse_message_id(message))
+    ["repeat", message] => :repeat(parse_message_id(message))
+    ["lose", message] => :lose(parse_message_id(message))
+    ["offline", device] => :offline(roster.id(device))
+    ["online", device] => :online(roster.id(device))
+    ["crash", device] => :crash(roster.id(device))
+    ["restart", device] => :restart(roster.id(device))
+    ["sync", a, b] => :sync(roster.id(a), roster.id(b))
+    ["settle"] => :settle
+    ["show"] => :show
+    ["devices", ..] => fail Mistake { message: "devices can't enroll partway through" }
+    else => {
+      usage = Usage.from_name(words[0]) else fail Mistake { message: "{words[0]} isn't a step" }
+      fail Mistake { message: "expected {usage.name}{usage.operands}" }
+    }
+  }
+}
+
+fn parse_message_id(word: Str) -> MessageId {
+  if word.parse_digits(10) is some(number) and MessageId.of(number) is some(id) { return id }
+  fail Mistake { message: "{word} isn't a message number" }
+}
+
+pub fn Step.line(self, roster: Roster) -> Text {
+  match self {
+    :pick(device, photo) => "pick {roster.name(device)} {photo}"
+    :unpick(device, photo) => "unpick {roster.name(device)} {photo}"
+    :send(from, to) => "send {roster.name(from)} {roster.name(to)}"
+    :deliver(message) => "deliver {message}"
+    :repeat(message) => "repeat {message}"
+    :lose(message) => "lose {message}"
+    :offline(device) => "offline {roster.name(device)}"
+    :online(device) => "online {roster.name(device)}"
+    :crash(device) => "crash {roster.name(device)}"
+    :restart(device) => "restart {roster.name(device)}"
+    :sync(a, b) => "sync {roster.name(a)} {roster.name(b)}"
+    :settle => "settle"
+    :show => "show"
+  }
+}
