@@ -1,0 +1,36 @@
+fn roster() -> Roster { Roster.parse(["devices", "studio", "ann", "ben"]) }
+
+test "the state shows who is away, and whom each tombstone waits for" {
+  var network = Network.new(3)
+  for photo in ["veil", "rings", "cake"] { _ = network.pick(1, photo) }
+  _ = network.unpick(1, "rings")
+  _ = network.send(1, 2)
+  network.sync(0, 1)
+  network.crash(0)
+  network.set_online(2, false)
+  expect describe_network(network, roster()) == [
+    "studio (crashed): cake, veil",
+    "  tombstone ann:4 for rings waits for ann, ben",
+    "ann: cake, veil",
+    "  tombstone ann:4 for rings waits for ben",
+    "ben (offline): no favorites",
+    "message 1 is in flight from ann to ben",
+  ]
+}
+
+test "changes are to favorites and tombstones" {
+  var network = Network.new(3)
+  _ = network.pick(1, "veil")
+  network.settle()
+  _ = network.unpick(1, "veil")
+  _ = network.pick(1, "cake")
+  first = network.devices[0].ledger
+  network.sync(0, 1)
+  second = network.devices[0].ledger
+  expect describe_changes("studio", first, second, roster())
+    == ["  studio gains cake", "  studio loses veil", "  studio stores tombstone ann:2"]
+
+  network.settle()
+  expect describe_changes("studio", second, network.devices[0].ledger, roster())
+    == ["  studio discards tombstone ann:2"]
+}
