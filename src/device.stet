@@ -92,6 +92,11 @@ pub fn Device.receive(edit self, message: Message) {
   @discard_tombstones()
 }
 
+// The picks in a message that this device knows to have been removed, and so ignores.
+pub fn Device.stale_picks(self, message: Message) -> Map<Tag, Photo> {
+  message.news.picks.filter((tag, _) => @ledger.seen.has(tag) and not @ledger.picks.has(tag))
+}
+
 // Without its acknowledgments, a device sends more and keeps tombstones longer, until it hears from
 // the others again.
 pub fn Device.lose_memory(edit self) { @acks = List.filled(@acks.size, Version.new()) }

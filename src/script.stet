@@ -1,7 +1,7 @@
 // The language that drives the network: a line that enrolls the devices, then a step on each line.
 import ./device { Photo }
-import ./network { MessageId }
-import ./version { DeviceId }
+import ./network { MessageId, Network }
+import ./version { DeviceId, Tag }
 
 pub type Step =
   | pick(DeviceId, Photo)
@@ -112,4 +112,33 @@ pub fn Step.line(self, roster: Roster) -> Text {
     :settle => "settle"
     :show => "show"
   }
+}
+
+// What a step did, where that isn't plain from the step itself.
+pub type Outcome = done | tagged(Tag) | no_effect
+
+pub fn Step.run(self, edit network: Network) -> Outcome {
+  match self {
+    :pick(device, photo) => return :tagged(network.pick(device, photo))
+    :unpick(device, photo) => {
+      removal = network.unpick(device, photo) else return :no_effect
+      return :tagged(removal)
+    }
+    :send(from, to) => _ = network.send(from, to)
+    :deliver(message) | :repeat(message) => {
+      has_arrived = network.deliver_copy(message)
+      if self is :deliver(_) { network.drop(message) }
+      if not has_arrived { return :no_effect }
+    }
+    :lose(message) => network.drop(message)
+    :offline(device) => network.set_online(device, false)
+    :online(device) => network.set_online(device, true)
+    :crash(device) => network.crash(device)
+    :restart(device) => network.restart(device)
+    :sync(a, b) => network.sync(a, b)
+    :settle => network.settle()
+    :show => {}
+  }
+
+  :done
 }

@@ -1,0 +1,116 @@
+// Plays a script a line at a time, and says what each step did.
+import ./network { Network, Refusal }
+import ./report { describe_changes, describe_network, tag_name }
+import ./script { Mistake, Outcome, Roster, Step, words_of }
+import ./version { DeviceId }
+
+// There's no stage until a line has enrolled the devices.
+pub type Player { stage: Stage? }
+
+type Stage { roster: Roster, network: Network }
+
+pub fn Player.new() -> Player { Player { stage: none } }
+
+// Returns the lines to print.
+pub fn Player.play(edit self, line: [u8]) -> List<Text> {
+  text = line.utf8() else fail Mistake { message: "the line isn't UTF-8" }
+  words = words_of(text)
+  if words.is_empty() { return [] }
+  if edit @stage is some(stage) {
+    step = Step.parse(words, stage.roster)
+    return stage.play(step) catch refusal { fail Mistake { message: stage.explain(refusal) } }
+  }
+
+  roster = Roster.parse(words)
+  @stage = Stage { network: Network.new(roster.size()), roster }
+  []
+}
+
+fn Stage.play(edit self, step: Step) -> List<Text> {
+  listeners = @listeners(step)
+  before = listeners.map(id => copy @network.devices[id].ledger)
+  ignored = @describe_stale_picks(step)
+  outcome = step.run(edit @network)
+
+  var lines: List<Text> = [@headline(step, outcome, listeners)]
+  if outcome is :no_effect { return lines }
+  if step is :show {
+    for line in describe_network(@network, @roster) { lines.push("  {line}") }
+  }
+
+  lines.append(ignored)
+  for at, id in listeners {
+    after = @network.devices[id].ledger
+    lines.append(describe_changes(@roster.name(id), before[at], after, @roster))
+  }
+
+  lines
+}
+
+// The devices that may get a message in this step.
+fn Stage.listeners(self, step: Step) -> List<DeviceId> {
+  match step {
+    :deliver(id) | :repeat(id) => if @network.in_flight.get(id) is some(message) {
+      [message.to]
+    } else {
+      []
+    }
+    :sync(a, b) => [a, b]
+    :settle => List.filled_by(@roster.size(), id => id)
+    else => []
+  }
+}
+
+fn Stage.describe_stale_picks(self, step: Step) -> List<Text> {
+  :deliver(id) | :repeat(id) = step else return []
+  message = @network.in_flight.get(id) else return []
+  name = @roster.name(message.to)
+  @network.devices[message.to].stale_picks(message).map((tag, photo) => {
+    "  {name} ignores pick {tag_name(tag, @roster)} of {photo}, which was removed"
+  })
+}
+
+fn Stage.headline(self, step: Step, outcome: Outcome, listeners: [DeviceId]) -> Text {
+  roster = @roster
+  match step {
+    :pick(id, photo) => "{roster.name(id)} picks {photo}{@as_tag(outcome)}"
+    :unpick(id, photo) if outcome is :no_effect =>
+      "{roster.name(id)} has no pick of {photo} to remove"
+    :unpick(id, photo) => "{roster.name(id)} unpicks {photo}{@as_tag(outcome)}"
+    :send(from, to) => {
+      id = @network.sent_count
+      news = @network.in_flight[id].news
+      picks = news.picks.size.with_noun("pick", "picks")
+      tombstones = news.tombstones.size.with_noun("tombstone", "tombstones")
+      "{roster.name(from)} sends message {id} to {roster.name(to)}, with {picks} and {tombstones}"
+    }
+    :deliver(id) => "message {id} {@arrival(outcome, listeners[0])}"
+    :repeat(id) => "a copy of message {id} {@arrival(outcome, listeners[0])}"
+    :lose(id) => "message {id} is lost"
+    :offline(id) => "{roster.name(id)} goes offline"
+    :online(id) => "{roster.name(id)} comes online"
+    :crash(id) => "{roster.name(id)} crashes"
+    :restart(id) => "{roster.name(id)} restarts"
+    :sync(a, b) => "{roster.name(a)} and {roster.name(b)} sync"
+    :settle => "the reachable devices catch up"
+    :show => "the state is now:"
+  }
+}
+
+fn Stage.as_tag(self, outcome: Outcome) -> Text {
+  if outcome is :tagged(tag) { " ({tag_name(tag, @roster)})" } else { "" }
+}
+
+fn Stage.arrival(self, outcome: Outcome, to: DeviceId) -> Text {
+  name = @roster.name(to)
+  if outcome is :no_effect { "is lost, since {name} is away" } else { "reaches {name}" }
+}
+
+fn Stage.explain(self, refusal: Refusal) -> Text {
+  match refusal {
+    :crashed(id) => "{@roster.name(id)} has crashed, and hasn't restarted"
+    :offline(id) => "{@roster.name(id)} is offline"
+    :to_itself => "a device can't send to itself"
+    :not_in_flight(id) => "message {id} isn't in flight"
+  }
+}
