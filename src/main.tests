@@ -1,0 +1,38 @@
+// These tests run the real main on a simulated machine.
+import server/scenarios { CommandResult, run_command }
+
+const wedding: [u8] = embed "../examples/wedding.txt"
+
+fn with_tool(scene: fn()) { scenarios.run(main, autostart: false, scene) }
+
+test "the example ends with Ben's pick on every device, and no tombstones" with scenarios {
+  with_tool(() => {
+    scenarios.write_file("wedding.txt", wedding)
+    result = run_command("play wedding.txt")
+    expect result.exit_code == 0 and result.stderr == ""
+    expect result.stdout.ends_with("the state is now:\n  studio: veil\n  ann: veil\n  ben: veil\n")
+  })
+}
+
+test "a mistake stops the script, and names its line" with scenarios {
+  with_tool(() => {
+    expect run_command("play", input: "devices ann\npick ann veil\n\npick ben veil\nshow\n")
+      == CommandResult {
+        exit_code: 1,
+        stdout: "ann picks veil (ann:1)\n",
+        stderr: "proofsync: line 4: ben isn't enrolled\n",
+      }
+
+    scenarios.write_file("binary", [u8(0xff)])
+    expect run_command("play binary")
+      == CommandResult { exit_code: 1, stderr: "proofsync: line 1: the line isn't UTF-8\n" }
+  })
+}
+
+test "an empty script does nothing, and a missing one is an error" with scenarios {
+  with_tool(() => {
+    expect run_command("play", input: "") == CommandResult {}
+    expect run_command("play x")
+      == CommandResult { exit_code: 2, stderr: "proofsync: \"x\": no such file or folder\n" }
+  })
+}
