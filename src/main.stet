@@ -1,12 +1,14 @@
 import cli
 import io
 import system
+import ./chaos { Plan }
 import ./player { Player }
 import ./script { Mistake }
 
 // Runs the sync rules for favorite photos on a simulated network.
 type Command =
   | play(file: cli.File?)  // play a script from FILE or standard input, and tell what happens
+  | script(Plan)           // make up a script that is full of faults, and print it
 
 Command is cli.Cli
 
@@ -20,6 +22,12 @@ fn play(file: cli.File?) {
   })
 }
 
+fn print_script(plan: Plan) {
+  roster = plan.roster()
+  Console.print(roster.line())
+  plan.for_each_step(step => Console.print(step.line(roster)))
+}
+
 fn main() -> u8 {
   command = cli.read<Command>("proofsync") catch e { return cli.report(e) }
   match command {
@@ -29,6 +37,7 @@ fn main() -> u8 {
         io.Error(reason) => io.report(2, "proofsync: {reason}")
       }
     }
+    :script(plan) => print_script(plan)
   }
 
   0

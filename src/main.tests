@@ -36,3 +36,21 @@ test "an empty script does nothing, and a missing one is an error" with scenario
       == CommandResult { exit_code: 2, stderr: "proofsync: \"x\": no such file or folder\n" }
   })
 }
+
+test "a script that was made up can be played" with scenarios {
+  with_tool(() => {
+    script = run_command("script --seed 3 --devices 3 --ticks 200").stdout
+    expect script.starts_with("devices studio client1 client2\n")
+    played = run_command("play", input: script)
+    expect played.exit_code == 0 and played.stdout.contains("the state is now:")
+  })
+}
+
+test "options are checked" with scenarios {
+  with_tool(() => {
+    for option in ["--devices 0", "--photos 0", "--delay 0", "--loss 101", "--ticks -1"] {
+      result = run_command("script {option}")
+      expect result.exit_code == 2 and result.stdout == ""
+    }
+  })
+}

@@ -56,6 +56,8 @@ pub fn Roster.parse(words: [Str]) -> Roster {
   Roster { names }
 }
 
+pub fn Roster.of(names: [Text]) -> Roster { Roster { names: Set.of(names) } }
+
 pub fn Roster.size(self) -> Size { @names.size }
 
 pub fn Roster.name(self, id: DeviceId) -> Str { @names.key_at(id) }
