@@ -6,18 +6,19 @@ import ./script { Roster, Step }
 import ./version { DeviceId }
 
 pub type Count = Int where it >= 1
+pub type DeviceCount = Int where 1 <= it <= 4_294_967_295  // A Roster's Set holds no more.
 pub type Percent = Int where 0 <= it <= 100
 
 pub data Plan {
-  seed: u64 = 1,          // the same seed and options give the same run
-  devices: Count = 4,     // how many devices are enrolled
-  photos: Count = 12,     // how many proofs there are to pick from
-  ticks: Size = 2000,     // how long to run; one device takes a turn in each tick
-  loss: Percent = 20,     // the percentage of messages that are lost
-  repeats: Percent = 10,  // the percentage of arrivals that will come again
-  delay: Count = 300,     // the most ticks that a message can take
-  crashes: Percent = 1,   // the percentage of turns in which a device crashes
-  offline: Percent = 3,   // the percentage of turns in which a device goes offline
+  seed: u64 = 1,             // the same seed and options give the same run
+  devices: DeviceCount = 4,  // how many devices are enrolled
+  photos: Count = 12,        // how many proofs there are to pick from
+  ticks: Size = 2000,        // how long to run; one device takes a turn in each tick
+  loss: Percent = 20,        // the percentage of messages that are lost
+  repeats: Percent = 10,     // the percentage of arrivals that will come again
+  delay: Count = 300,        // the most ticks that a message can take
+  crashes: Percent = 1,      // the percentage of turns in which a device crashes
+  offline: Percent = 3,      // the percentage of turns in which a device goes offline
 }
 
 pub Plan is cli.Cli

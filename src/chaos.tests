@@ -25,7 +25,7 @@ test "the usual plan has every fault, and each can be turned off" {
 }
 
 // These bounds only keep the test quick.
-type FewDevices = Count where it <= 6
+type FewDevices = DeviceCount where it <= 6
 type FewTicks = Size where it <= 400
 
 test "every step can happen, and the run ends with all caught up" (

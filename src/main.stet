@@ -4,11 +4,13 @@ import system
 import ./chaos { Plan }
 import ./player { Player }
 import ./script { Mistake }
+import ./simulation { Simulation }
 
 // Runs the sync rules for favorite photos on a simulated network.
 type Command =
   | play(file: cli.File?)  // play a script from FILE or standard input, and tell what happens
   | script(Plan)           // make up a script that is full of faults, and print it
+  | simulate(Plan)         // run the same script, and sum it up
 
 Command is cli.Cli
 
@@ -38,6 +40,11 @@ fn main() -> u8 {
       }
     }
     :script(plan) => print_script(plan)
+    :simulate(plan) => {
+      simulation = Simulation.run(plan)
+      for line in simulation.summary() { Console.print(line) }
+      if not simulation.has_converged() { return 1 }
+    }
   }
 
   0

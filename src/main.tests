@@ -48,9 +48,40 @@ test "a script that was made up can be played" with scenarios {
 
 test "options are checked" with scenarios {
   with_tool(() => {
-    for option in ["--devices 0", "--photos 0", "--delay 0", "--loss 101", "--ticks -1"] {
+    for option in [
+      "--devices 0",
+      "--devices 9000000000000000000",
+      "--photos 0",
+      "--delay 0",
+      "--loss 101",
+      "--ticks -1",
+    ] {
       result = run_command("script {option}")
       expect result.exit_code == 2 and result.stdout == ""
     }
+  })
+}
+
+test "a simulation sums up the script that has the same options" with scenarios {
+  with_tool(() => {
+    options = "--seed 5 --ticks 600 --crashes 5"
+    story = run_command("play", input: run_command("script {options}").stdout).stdout
+    told = story.lines()
+    lost = told.count(line => line.starts_with("message") and line.contains(" is lost"))
+    repeated = told.count(line => line.starts_with("a copy") and line.contains(" reaches "))
+    favorites = told[told.size - 1].trim_prefix("  client3: ").split_text(", ").list()
+
+    result = run_command("simulate {options}")
+    expect result.exit_code == 0
+    summary = result.stdout.lines()
+    expect summary[..4] == [
+      "changes:     {story.count(" picks IMG")} picked, {story.count(" unpicks ")} removed",
+      "messages:    {story.count(" sends ")} sent, {lost} lost, {repeated} repeated",
+      "devices:     {story.count(" crashes")} crashed, {story.count(" goes offline")} went offline",
+      "stale picks: {story.count(" ignores ")} ignored",
+    ]
+    expect summary[5]
+      == "All devices agree on {favorites.size} favorites, and no tombstones are left."
+    expect summary[6..].map(line => line.trim()) == favorites
   })
 }
