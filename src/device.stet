@@ -18,6 +18,48 @@ pub data Ledger {
   tombstones: Map<Tag, Tombstone>,
 }
 
+// Whether the ledger holds that removal's tombstone, and it names that pick.
+pub spec fn Ledger.buries(self, removal: Tag, pick: Tag) -> Bool {
+  @tombstones.get(removal) is some(tombstone) and tombstone.tags.has(pick)
+}
+
+// Whether `news` has a tombstone for that pick that is new to this ledger.
+pub spec fn Ledger.learns_of_removal(self, news: Ledger, pick: Tag) -> Bool {
+  any removal: Tag { not @seen.has(removal) and news.buries(removal, pick) }
+}
+
+pub spec fn Ledger.has_merged_picks(self, before: Ledger, news: Ledger) -> Bool {
+  every tag: Tag {
+    @seen.has(tag) == (before.seen.has(tag) or news.seen.has(tag))
+      and @picks.get(tag)
+        == if before.learns_of_removal(news, tag) {
+          none
+        } else if news.picks.has(tag) and not before.seen.has(tag) {
+          news.picks.get(tag)
+        } else {
+          before.picks.get(tag)
+        }
+  }
+}
+
+pub spec fn Ledger.gets_tombstone(self, news: Ledger, removal: Tag) -> Bool {
+  news.tombstones.has(removal) and not @seen.has(removal)
+}
+
+// Each tombstone here names the same picks as the one that it came from.
+pub spec fn Ledger.has_tombstones_from(self, before: Ledger, news: Ledger) -> Bool {
+  every removal: Tag, pick: Tag {
+    if @tombstones.has(removal) {
+      @buries(removal, pick)
+        == if before.gets_tombstone(news, removal) {
+          news.buries(removal, pick)
+        } else {
+          before.buries(removal, pick)
+        }
+    }
+  }
+}
+
 // A message stands alone, so it can be lost, repeated or overtaken by a later one.
 pub data Message {
   from: DeviceId,
@@ -42,19 +84,48 @@ pub type Device {
   pub readonly acks: List<Version>,
 }
 
+// Whether every other enrolled device is known to have seen that change.
+pub spec fn Device.has_every_ack(self, tag: Tag) -> Bool {
+  every peer in 0..@acks.size { peer == @id or @acks[peer].has(tag) }
+}
+
 pub fn Device.new(id: DeviceId, device_count: Size) -> Device {
   require id < device_count
+  claim result.id == id and result.acks.size == device_count
+  claim result.ledger.picks.is_empty() and result.ledger.tombstones.is_empty()
+  claim every tag: Tag { not result.ledger.seen.has(tag) }
+  claim every acked in result.acks {
+    every tag: Tag { not acked.has(tag) }
+  }
 
   ledger = Ledger { seen: Version.new(), picks: Map(), tombstones: Map() }
   Device { id, ledger, acks: List.filled(device_count, Version.new()) }
 }
 
 // In order of name.
-pub fn Device.favorites(self) -> List<Photo> { Set.of(@ledger.picks.values()).into_list().sorted() }
+pub fn Device.favorites(self) -> List<Photo> {
+  claim every _, photo in @ledger.picks { result.has(photo) }
+  claim every photo in result { @ledger.picks.values().has(photo) }
+
+  Set.of(@ledger.picks.values()).into_list().sorted()
+}
 
 // Picking a photo that is a favorite already still makes a new tag. That tag is what survives if
 // someone else is removing the photo at the same time.
 pub fn Device.pick(edit self, photo: Str) -> Tag {
+  claim result.device == @id and not (old @ledger).seen.has(result)
+  claim every tag: Tag {
+    @ledger.seen.has(tag) == ((old @ledger).seen.has(tag) or tag == result)
+  }
+
+  claim @ledger.picks.get(result) == photo
+  claim every tag: Tag {
+    tag == result or @ledger.picks.get(tag) == (old @ledger).picks.get(tag)
+  }
+
+  claim identical(@ledger.tombstones, old @ledger.tombstones)
+  claim @id == old @id and identical(@acks, old @acks)
+
   tag = @ledger.seen.add_next(@id)
   @ledger.picks[tag] = photo
   tag
@@ -62,6 +133,38 @@ pub fn Device.pick(edit self, photo: Str) -> Tag {
 
 // Returns the tombstone's tag, or none if the photo isn't a favorite here.
 pub fn Device.unpick(edit self, photo: Str) -> Tag? {
+  spec before = old @ledger
+
+  // All of the photo's picks go, and no others.
+  claim every tag: Tag {
+    @ledger.picks.get(tag)
+      == if before.picks.get(tag) == photo { none } else { before.picks.get(tag) }
+  }
+
+  claim if result is none { identical(self, old self) }
+  claim if result is some(removal) {
+    removal.device == @id and not before.seen.has(removal) and every tag: Tag {
+      @ledger.seen.has(tag) == (before.seen.has(tag) or tag == removal)
+    }
+  }
+
+  // The new tombstone names just those picks.
+  claim if result is some(removal) {
+    every tag: Tag {
+      @ledger.tombstones.has(tag)
+        == ((before.tombstones.has(tag) or tag == removal) and not @has_every_ack(tag))
+    }
+  }
+
+  claim every tag: Tag, pick: Tag {
+    if @ledger.tombstones.has(tag) {
+      @ledger.buries(tag, pick)
+        == if result == tag { before.picks.get(pick) == photo } else { before.buries(tag, pick) }
+    }
+  }
+
+  claim @id == old @id and identical(@acks, old @acks)
+
   tags = @ledger.tags_of(photo)
   if tags.is_empty() { return none }
 
@@ -72,6 +175,22 @@ pub fn Device.unpick(edit self, photo: Str) -> Tag? {
 }
 
 pub fn Device.message_for(self, peer: DeviceId) -> Message {
+  require peer < @acks.size
+  claim result.from == @id and result.to == peer
+  claim identical(result.news.seen, @ledger.seen) and identical(result.acks, @acks)
+  claim every tag: Tag {
+    result.news.picks.get(tag) == if @acks[peer].has(tag) { none } else { @ledger.picks.get(tag) }
+  }
+
+  claim every tag: Tag {
+    result.news.tombstones.has(tag) == (@ledger.tombstones.has(tag) and not @acks[peer].has(tag))
+  }
+
+  claim every removal: Tag, pick: Tag {
+    result.news.buries(removal, pick)
+      == (@ledger.buries(removal, pick) and not @acks[peer].has(removal))
+  }
+
   acked = @acks[peer]
   news = Ledger {
     seen: @ledger.seen,
@@ -85,6 +204,28 @@ pub fn Device.message_for(self, peer: DeviceId) -> Message {
 pub fn Device.receive(edit self, message: Message) {
   // A message leaves out what its recipient has, so any other device would get gaps from it.
   require message.to == @id and message.acks.size == @acks.size
+  spec before = old @ledger
+  spec news = message.news
+  claim @ledger.has_merged_picks(before, news)
+
+  // A tombstone goes when the last acknowledgment is in, and not before.
+  claim every tag: Tag {
+    @ledger.tombstones.has(tag)
+      == ((before.tombstones.has(tag) or before.gets_tombstone(news, tag))
+        and not @has_every_ack(tag))
+  }
+
+  claim @ledger.has_tombstones_from(before, news)
+
+  claim @id == old @id and @acks.size == old @acks.size
+  claim every peer in 0..@acks.size {
+    every tag: Tag {
+      @acks[peer].has(tag)
+        == ((old @acks)[peer].has(tag)
+          or message.acks[peer].has(tag)
+          or (peer == message.from and news.seen.has(tag)))
+    }
+  }
 
   @ledger.merge(message.news)
   for peer, acked in message.acks { @acks[peer].add_all(acked) }
@@ -99,7 +240,14 @@ pub fn Device.stale_picks(self, message: Message) -> Map<Tag, Photo> {
 
 // Without its acknowledgments, a device sends more and keeps tombstones longer, until it hears from
 // the others again.
-pub fn Device.lose_memory(edit self) { @acks = List.filled(@acks.size, Version.new()) }
+pub fn Device.lose_memory(edit self) {
+  claim @id == old @id and identical(@ledger, old @ledger) and @acks.size == old @acks.size
+  claim every acked in @acks {
+    every tag: Tag { not acked.has(tag) }
+  }
+
+  @acks = List.filled(@acks.size, Version.new())
+}
 
 // Whether this device still lacks that peer's acknowledgment of a change.
 pub fn Device.is_waiting_for(self, peer: DeviceId, tag: Tag) -> Bool {
@@ -107,6 +255,8 @@ pub fn Device.is_waiting_for(self, peer: DeviceId, tag: Tag) -> Bool {
 }
 
 fn Device.is_waiting_for_anyone(self, tag: Tag) -> Bool {
+  claim result == not @has_every_ack(tag)
+
   for peer in 0..@acks.size {
     if @is_waiting_for(peer, tag) { return true }
   }
@@ -115,29 +265,111 @@ fn Device.is_waiting_for_anyone(self, tag: Tag) -> Bool {
 }
 
 fn Device.discard_tombstones(edit self) {
+  claim every tag: Tag {
+    @ledger.tombstones.has(tag) == ((old @ledger).tombstones.has(tag) and not @has_every_ack(tag))
+  }
+
+  claim every removal: Tag, pick: Tag {
+    @ledger.buries(removal, pick)
+      == ((old @ledger).buries(removal, pick) and @ledger.tombstones.has(removal))
+  }
+
   @ledger.tombstones = @ledger.tombstones.filter((removal, _) => @is_waiting_for_anyone(removal))
 }
 
 // Only takes the changes that this ledger has never seen. A pick that it has seen and no longer
 // holds was removed, so an old message can't bring it back, with or without its tombstone.
 fn Ledger.merge(edit self, news: Ledger) {
-  for tag, photo in news.picks {
-    if not @seen.has(tag) { @picks[tag] = photo }
+  claim @has_merged_picks(old self, news) and @has_tombstones_from(old self, news)
+  claim every tag: Tag {
+    @tombstones.has(tag) == ((old self).tombstones.has(tag) or (old self).gets_tombstone(news, tag))
   }
 
-  for removal, tombstone in news.tombstones {
-    if not @seen.has(removal) { @bury(removal, tombstone) }
-  }
-
+  @take_new_picks(news)
+  @take_new_tombstones(news)
   @seen.add_all(news.seen)
 }
 
+fn Ledger.take_new_picks(edit self, news: Ledger) {
+  claim every tag: Tag {
+    @picks.get(tag)
+      == if news.picks.has(tag) and not @seen.has(tag) {
+        news.picks.get(tag)
+      } else {
+        (old @picks).get(tag)
+      }
+  }
+
+  for tag, photo in news.picks {
+    if not @seen.has(tag) { @picks[tag] = photo }
+  }
+}
+
+fn Ledger.take_new_tombstones(edit self, news: Ledger) {
+  spec before = old self
+  claim every tag: Tag {
+    @picks.get(tag)
+      == if before.learns_of_removal(news, tag) { none } else { before.picks.get(tag) }
+  }
+
+  claim every tag: Tag {
+    @tombstones.has(tag) == (before.tombstones.has(tag) or before.gets_tombstone(news, tag))
+  }
+
+  claim @has_tombstones_from(before, news)
+
+  for removal, tombstone in news.tombstones {
+    invariant identical(@seen, before.seen)
+    invariant every tag: Tag {
+      @picks.get(tag) == before.picks.get(tag)
+        or (not @picks.has(tag) and before.learns_of_removal(news, tag))
+    }
+
+    invariant every done: Tag, tag: Tag {
+      if not _rest.has(done) and not @seen.has(done) and news.buries(done, tag) {
+        not @picks.has(tag)
+      }
+    }
+
+    invariant every tag: Tag {
+      @tombstones.has(tag)
+        == (before.tombstones.has(tag) or (before.gets_tombstone(news, tag) and not _rest.has(tag)))
+    }
+
+    invariant every tag: Tag, pick: Tag {
+      @buries(tag, pick)
+        == if before.gets_tombstone(news, tag) and not _rest.has(tag) {
+          news.buries(tag, pick)
+        } else {
+          before.buries(tag, pick)
+        }
+    }
+
+    if not @seen.has(removal) { @bury(removal, tombstone) }
+  }
+}
+
 fn Ledger.bury(edit self, removal: Tag, take tombstone: Tombstone) {
+  claim every tag: Tag {
+    @picks.get(tag) == if (old tombstone).tags.has(tag) { none } else { (old @picks).get(tag) }
+  }
+
+  claim every tag: Tag {
+    @tombstones.has(tag) == ((old @tombstones).has(tag) or tag == removal)
+  }
+
+  claim every tag: Tag, pick: Tag {
+    @buries(tag, pick)
+      == if tag == removal { (old tombstone).tags.has(pick) } else { (old self).buries(tag, pick) }
+  }
+
   for tag in tombstone.tags { @picks.swap_remove(tag) }
   @tombstones[removal] = tombstone
 }
 
 fn Ledger.tags_of(self, photo: Str) -> Set<Tag> {
+  claim every tag: Tag { result.has(tag) == (@picks.get(tag) == photo) }
+
   var tags = Set<Tag>()
   for tag, picked in @picks {
     if picked == photo { tags.add(tag) }
