@@ -1,6 +1,7 @@
 // The enrolled devices and the messages between them. The caller decides what happens next, so any
 // message can be lost, repeated, or held back for as long as it likes.
 import ./device { Device, Message }
+import ./history { History, Removal, empty_history, one_device_steps }
 import ./version { DeviceId, Tag }
 
 // Messages are numbered from 1, in the order that they were sent.
@@ -19,7 +20,13 @@ pub type Network {
   pub readonly statuses: List<Status>,
   pub readonly in_flight: Map<MessageId, Message>,
   pub readonly sent_count: Size,
+
+  // Only `pick` and `unpick` add to this. It takes no room, and no device can read it.
+  pub readonly history: ProofOnly<History>,
 }
+  claim @statuses.size == @devices.size
+  claim @history.fits(@devices)
+  claim every _, message in @in_flight { @history.fits_message(message, @devices) }
 
 pub fn Network.new(device_count: Size) -> Network {
   Network {
@@ -27,18 +34,31 @@ pub fn Network.new(device_count: Size) -> Network {
     statuses: List.filled(device_count, Status {}),
     in_flight: Map(),
     sent_count: 0,
+    history: proof_only(empty_history()),
   }
 }
 
 pub fn Network.pick(edit self, id: DeviceId, photo: Str) -> Tag {
   @check_running(id)
-  @devices[id].pick(photo)
+  spec before = self
+  tag = @devices[id].pick(photo)
+  @history = proof_only(@history.with_pick(tag, photo))
+  prove not before.history.has(tag)
+  proof one_device_steps(before.history, @history, id, before.devices, @devices)
+  tag
 }
 
 // Returns the tombstone's tag, or none if the photo isn't a favorite on that device.
 pub fn Network.unpick(edit self, id: DeviceId, photo: Str) -> Tag? {
   @check_running(id)
-  @devices[id].unpick(photo)
+  spec before = self
+  removal = try @devices[id].unpick(photo)
+  @history = proof_only(
+    @history.with_removal(removal, Removal { photo, held: before.devices[id].ledger.picks })
+  )
+  prove not before.history.has(removal)
+  proof one_device_steps(before.history, @history, id, before.devices, @devices)
+  removal
 }
 
 // A sender can't tell whether its recipient is reachable.
@@ -46,7 +66,7 @@ pub fn Network.send(edit self, from: DeviceId, to: DeviceId) -> MessageId {
   if from == to { fail Refusal.to_itself }
   @check_reachable(from)
   @sent_count += 1
-  @in_flight[@sent_count] = @devices[from].message_for(to)
+  @in_flight[@sent_count] = @message_between(from, to)
   @sent_count
 }
 
@@ -55,7 +75,7 @@ pub fn Network.send(edit self, from: DeviceId, to: DeviceId) -> MessageId {
 pub fn Network.deliver_copy(edit self, id: MessageId) -> Bool {
   message = @in_flight.get(id) else fail Refusal.not_in_flight(id)
   if not @statuses[message.to].is_reachable() { return false }
-  @devices[message.to].receive(message)
+  @hand_over(message)
   true
 }
 
@@ -88,7 +108,9 @@ pub fn Network.set_online(edit self, id: DeviceId, is_online: Bool) {
 
 pub fn Network.crash(edit self, id: DeviceId) {
   @statuses[id].is_running = false
+  spec before = @devices
   @devices[id].lose_memory()
+  proof one_device_steps(@history, @history, id, before, @devices)
 }
 
 pub fn Network.restart(edit self, id: DeviceId) { @statuses[id].is_running = true }
@@ -103,9 +125,20 @@ fn Network.relay_through(edit self, hub: DeviceId) {
   }
 }
 
-fn Network.tell(edit self, from: DeviceId, to: DeviceId) {
-  message = @devices[from].message_for(to)
-  @devices[to].receive(message)
+fn Network.tell(edit self, from: DeviceId, to: DeviceId) { @hand_over(@message_between(from, to)) }
+
+fn Network.message_between(self, from: DeviceId, to: DeviceId) -> Message {
+  claim @history.fits_message(result, @devices)
+
+  @devices[from].message_for(to)
+}
+
+fn Network.hand_over(edit self, message: Message) {
+  proved require @history.fits_message(message, @devices)
+
+  spec before = @devices
+  @devices[message.to].receive(message)
+  proof one_device_steps(@history, @history, message.to, before, @devices)
 }
 
 fn Network.check_running(self, id: DeviceId) {
