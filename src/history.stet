@@ -76,6 +76,10 @@ pub spec fn is_within(part: Version, whole: Version) -> Bool {
   }
 }
 
+pub spec fn have_seen_the_same(a: Device, b: Device) -> Bool {
+  every tag: Tag { a.ledger.seen.has(tag) == b.ledger.seen.has(tag) }
+}
+
 // No device is believed to have seen a change that it hasn't.
 pub spec fn are_true(acks: [Version], devices: [Device]) -> Bool {
   acks.size == devices.size

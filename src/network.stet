@@ -1,7 +1,9 @@
 // The enrolled devices and the messages between them. The caller decides what happens next, so any
 // message can be lost, repeated, or held back for as long as it likes.
 import ./device { Device, Message }
-import ./history { History, Removal, empty_history, one_device_steps }
+import ./history {
+  History, Removal, empty_history, have_seen_the_same, is_within, one_device_steps,
+}
 import ./version { DeviceId, Tag }
 
 // Messages are numbered from 1, in the order that they were sent.
@@ -28,6 +30,22 @@ pub type Network {
   claim @history.fits(@devices)
   claim every _, message in @in_flight { @history.fits_message(message, @devices) }
 
+  // No step rewrites the history, makes a device forget a change, or brings back a removed pick.
+  claim every method {
+    (old @history).leads_to(@history) and nothing_returns(old @devices, @devices)
+  }
+
+spec fn nothing_returns(before: [Device], after: [Device]) -> Bool {
+  after.size == before.size and every id in 0..before.size {
+    every tag: Tag {
+      if before[id].ledger.seen.has(tag) {
+        after[id].ledger.seen.has(tag)
+          and (before[id].ledger.picks.has(tag) or not after[id].ledger.picks.has(tag))
+      }
+    }
+  }
+}
+
 pub fn Network.new(device_count: Size) -> Network {
   Network {
     devices: List.filled_by(device_count, id => Device.new(id, device_count)),
@@ -39,6 +57,14 @@ pub fn Network.new(device_count: Size) -> Network {
 }
 
 pub fn Network.pick(edit self, id: DeviceId, photo: Str) -> Tag {
+  require id < @devices.size
+  claim fails == not @statuses[id].is_running
+  claim if succeeds { @devices[id].ledger.picks.get(result) == photo }
+  claim if succeeds { identical(@history, (old @history).with_pick(result, photo)) }
+
+  // No tag is ever used twice.
+  claim if succeeds { not (old @history).has(result) }
+
   @check_running(id)
   spec before = self
   tag = @devices[id].pick(photo)
@@ -50,12 +76,30 @@ pub fn Network.pick(edit self, id: DeviceId, photo: Str) -> Tag {
 
 // Returns the tombstone's tag, or none if the photo isn't a favorite on that device.
 pub fn Network.unpick(edit self, id: DeviceId, photo: Str) -> Tag? {
+  require id < @devices.size
+  spec ledger = (old @devices)[id].ledger
+  claim fails == not @statuses[id].is_running
+  claim if succeeds {
+    every tag: Tag { @devices[id].ledger.picks.get(tag) != photo }
+  }
+
+  claim if succeeds and result is some(removal) {
+    not (old @history).has(removal)
+      and identical(@history, (old @history).with_removal(removal, Removal {
+        photo,
+        held: ledger.picks,
+      }))
+  }
+
+  // A pick that this device hadn't seen is safe from this removal, wherever the two meet.
+  claim if succeeds and result is some(removal) {
+    every pick: Tag { ledger.seen.has(pick) or not @history.removes(removal, pick) }
+  }
+
   @check_running(id)
   spec before = self
   removal = try @devices[id].unpick(photo)
-  @history = proof_only(
-    @history.with_removal(removal, Removal { photo, held: before.devices[id].ledger.picks })
-  )
+  @history = proof_only(@history.with_removal(removal, Removal { photo, held: ledger.picks }))
   prove not before.history.has(removal)
   proof one_device_steps(before.history, @history, id, before.devices, @devices)
   removal
@@ -63,6 +107,14 @@ pub fn Network.unpick(edit self, id: DeviceId, photo: Str) -> Tag? {
 
 // A sender can't tell whether its recipient is reachable.
 pub fn Network.send(edit self, from: DeviceId, to: DeviceId) -> MessageId {
+  require from < @devices.size and to < @devices.size
+  claim succeeds == (from != to and @statuses[from].is_reachable())
+  claim if succeeds {
+    @in_flight.get(result) is some(message)
+      and message.to == to
+      and identical(message.news.seen, @devices[from].ledger.seen)
+  }
+
   if from == to { fail Refusal.to_itself }
   @check_reachable(from)
   @sent_count += 1
@@ -73,6 +125,11 @@ pub fn Network.send(edit self, from: DeviceId, to: DeviceId) -> MessageId {
 // A copy of the message arrives, and the message stays in flight until it's dropped. Returns false
 // if the copy was lost because its recipient was offline or crashed.
 pub fn Network.deliver_copy(edit self, id: MessageId) -> Bool {
+  claim identical(@history, old @history)
+  claim if (old @in_flight).get(id) is some(message) and @statuses[message.to].is_reachable() {
+    succeeds and result and is_within(message.news.seen, @devices[message.to].ledger.seen)
+  }
+
   message = @in_flight.get(id) else fail Refusal.not_in_flight(id)
   if not @statuses[message.to].is_reachable() { return false }
   @hand_over(message)
@@ -85,6 +142,11 @@ pub fn Network.drop(edit self, id: MessageId) {
 
 // Two devices swap their changes and acknowledge them, over a connection that doesn't fail.
 pub fn Network.sync(edit self, a: DeviceId, b: DeviceId) {
+  require a < @devices.size and b < @devices.size
+  claim identical(@history, old @history)
+  claim succeeds == (a != b and @statuses[a].is_reachable() and @statuses[b].is_reachable())
+  claim if succeeds { have_seen_the_same(@devices[a], @devices[b]) }
+
   if a == b { fail Refusal.to_itself }
   @check_reachable(a)
   @check_reachable(b)
@@ -95,6 +157,13 @@ pub fn Network.sync(edit self, a: DeviceId, b: DeviceId) {
 
 // All the reachable devices catch up with each other. Messages that are in flight stay there.
 pub fn Network.settle(edit self) {
+  claim identical(@history, old @history)
+  claim every a in 0..@devices.size, b in 0..@devices.size {
+    if @statuses[a].is_reachable() and @statuses[b].is_reachable() {
+      have_seen_the_same(@devices[a], @devices[b])
+    }
+  }
+
   hub = @statuses.find_where(status => status.is_reachable()) else return
 
   // The first round spreads the changes, and the second spreads their acknowledgments.
@@ -116,16 +185,49 @@ pub fn Network.crash(edit self, id: DeviceId) {
 pub fn Network.restart(edit self, id: DeviceId) { @statuses[id].is_running = true }
 
 fn Network.relay_through(edit self, hub: DeviceId) {
+  require hub < @devices.size
+  claim identical(@history, old @history) and identical(@statuses, old @statuses)
+  claim every id in 0..@devices.size {
+    if @statuses[id].is_reachable() { have_seen_the_same(@devices[id], @devices[hub]) }
+  }
+
   for id in 0..@devices.size {
+    invariant identical(@history, old @history) and identical(@statuses, old @statuses)
+    invariant nothing_returns(old @devices, @devices)
+    invariant every done in 0..id {
+      if @statuses[done].is_reachable() {
+        is_within(@devices[done].ledger.seen, @devices[hub].ledger.seen)
+      }
+    }
+
     if id != hub and @statuses[id].is_reachable() { @tell(id, hub) }
   }
 
   for id in 0..@devices.size {
+    invariant identical(@history, old @history) and identical(@statuses, old @statuses)
+    invariant nothing_returns(old @devices, @devices)
+    invariant every other in 0..@devices.size {
+      if @statuses[other].is_reachable() {
+        is_within(@devices[other].ledger.seen, @devices[hub].ledger.seen)
+          and (other >= id or is_within(@devices[hub].ledger.seen, @devices[other].ledger.seen))
+      }
+    }
+
     if id != hub and @statuses[id].is_reachable() { @tell(hub, id) }
   }
 }
 
-fn Network.tell(edit self, from: DeviceId, to: DeviceId) { @hand_over(@message_between(from, to)) }
+fn Network.tell(edit self, from: DeviceId, to: DeviceId) {
+  require from < @devices.size and to < @devices.size
+  claim identical(@history, old @history) and identical(@statuses, old @statuses)
+  claim every id in 0..@devices.size { id == to or identical(@devices[id], (old @devices)[id]) }
+  claim every tag: Tag {
+    @devices[to].ledger.seen.has(tag)
+      == ((old @devices)[to].ledger.seen.has(tag) or (old @devices)[from].ledger.seen.has(tag))
+  }
+
+  @hand_over(@message_between(from, to))
+}
 
 fn Network.message_between(self, from: DeviceId, to: DeviceId) -> Message {
   claim @history.fits_message(result, @devices)

@@ -1,0 +1,49 @@
+// The rules in NOTES.md that can be read off the network's state. Each is proved for every Network,
+// and so after any run of steps, with any number of devices. The rules about a single step are
+// claims on Network and its methods.
+import ./history { have_seen_the_same }
+import ./network { Network }
+import ./version { DeviceId, Tag }
+
+// A device that has heard of a pick holds it, unless it has also heard of a removal by someone who
+// held that very pick. It holds nothing else.
+pub proof fn only_a_removal_that_saw_it_ends_a_pick(network: Network, id: DeviceId, pick: Tag) {
+  require id < network.devices.size
+
+  spec ledger = network.devices[id].ledger
+  claim ledger.picks.get(pick)
+    == if ledger.seen.has(pick) and not network.history.is_removed(ledger.seen, pick) {
+      network.history.picks.get(pick)
+    } else {
+      none
+    }
+}
+
+pub proof fn devices_that_have_caught_up_agree(network: Network, a: DeviceId, b: DeviceId) {
+  require a < network.devices.size and b < network.devices.size
+  require have_seen_the_same(network.devices[a], network.devices[b])
+  claim every pick: Tag {
+    network.devices[a].ledger.picks.get(pick) == network.devices[b].ledger.picks.get(pick)
+  }
+
+  prove every pick: Tag {
+    network.devices[a].ledger.picks.get(pick) == network.devices[b].ledger.picks.get(pick)
+  } by {
+    only_a_removal_that_saw_it_ends_a_pick(network, a, pick)
+    only_a_removal_that_saw_it_ends_a_pick(network, b, pick)
+  }
+}
+
+// Once any device has thrown a tombstone away, every device has seen the removal, and none holds a
+// pick that it removed.
+pub proof fn a_tombstone_outlives_its_picks(network: Network, id: DeviceId, removal: Tag) {
+  require id < network.devices.size and network.history.removals.has(removal)
+  require network.devices[id].ledger.seen.has(removal)
+  require not network.devices[id].ledger.tombstones.has(removal)
+  claim every device in network.devices { device.ledger.seen.has(removal) }
+  claim every device in network.devices {
+    every pick: Tag {
+      if network.history.removes(removal, pick) { not device.ledger.picks.has(pick) }
+    }
+  }
+}
