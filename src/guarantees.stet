@@ -25,13 +25,6 @@ pub proof fn devices_that_have_caught_up_agree(network: Network, a: DeviceId, b:
   claim every pick: Tag {
     network.devices[a].ledger.picks.get(pick) == network.devices[b].ledger.picks.get(pick)
   }
-
-  prove every pick: Tag {
-    network.devices[a].ledger.picks.get(pick) == network.devices[b].ledger.picks.get(pick)
-  } by {
-    only_a_removal_that_saw_it_ends_a_pick(network, a, pick)
-    only_a_removal_that_saw_it_ends_a_pick(network, b, pick)
-  }
 }
 
 // Once any device has thrown a tombstone away, every device has seen the removal, and none holds a

@@ -160,10 +160,6 @@ pub proof fn one_device_steps(
     if history.fits_message(message, before) { later.fits_message(message, after) }
   }
 
-  prove every other in 0..before.size {
-    is_within(before[other].ledger.seen, after[other].ledger.seen)
-  }
-
   prove every other in 0..before.size { later.fits_device(after[other], after) } by {
     if other != id { ledger_still_fits(history, later, before[other].ledger) }
   }

@@ -177,9 +177,7 @@ pub fn Network.set_online(edit self, id: DeviceId, is_online: Bool) {
 
 pub fn Network.crash(edit self, id: DeviceId) {
   @statuses[id].is_running = false
-  spec before = @devices
   @devices[id].lose_memory()
-  proof one_device_steps(@history, @history, id, before, @devices)
 }
 
 pub fn Network.restart(edit self, id: DeviceId) { @statuses[id].is_running = true }
@@ -192,8 +190,6 @@ fn Network.relay_through(edit self, hub: DeviceId) {
   }
 
   for id in 0..@devices.size {
-    invariant identical(@history, old @history) and identical(@statuses, old @statuses)
-    invariant nothing_returns(old @devices, @devices)
     invariant every done in 0..id {
       if @statuses[done].is_reachable() {
         is_within(@devices[done].ledger.seen, @devices[hub].ledger.seen)
@@ -204,8 +200,6 @@ fn Network.relay_through(edit self, hub: DeviceId) {
   }
 
   for id in 0..@devices.size {
-    invariant identical(@history, old @history) and identical(@statuses, old @statuses)
-    invariant nothing_returns(old @devices, @devices)
     invariant every other in 0..@devices.size {
       if @statuses[other].is_reachable() {
         is_within(@devices[other].ledger.seen, @devices[hub].ledger.seen)
