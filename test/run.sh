@@ -1,0 +1,28 @@
+#!/bin/sh
+# Runs the built program at the size of a large job.
+set -e
+
+# A made-up script plays through a pipe, and ends as the simulation of it does.
+options="--seed 11 --devices 8 --photos 500 --ticks 10000"
+"$PROGRAM" script $options | "$PROGRAM" play > told
+"$PROGRAM" simulate $options > summary
+sed -n 's/^  IMG/IMG/p' summary > expected
+test -s expected
+tail -n 1 told | sed 's/^  client7: //' | tr -d ' ' | tr ',' '\n' | cmp - expected
+
+"$PROGRAM" simulate --devices 30 --photos 3000 --ticks 50000 > summary
+grep -q '^All devices agree' summary
+
+# Ben is away while 3,000 picks are removed. The message that carried them comes last of all.
+{
+  echo "devices studio ann ben"
+  seq 3000 | sed 's/^/pick ann IMG_/'
+  printf 'send ann ben\nsettle\noffline ben\n'
+  seq 3000 | sed 's/^/unpick studio IMG_/'
+  printf 'settle\nshow\nonline ben\nsettle\ndeliver 1\nshow\n'
+} > away
+"$PROGRAM" play away > told
+test "$(grep -c 'waits for ben$' told)" = 6000
+test "$(grep -c '^  ben ignores pick' told)" = 3000
+printf 'the state is now:\n  studio: no favorites\n  ann: no favorites\n  ben: no favorites\n' > expected
+tail -n 4 told | cmp - expected
