@@ -18,48 +18,6 @@ pub data Ledger {
   tombstones: Map<Tag, Tombstone>,
 }
 
-// Whether the ledger holds that removal's tombstone, and it names that pick.
-pub spec fn Ledger.buries(self, removal: Tag, pick: Tag) -> Bool {
-  @tombstones.get(removal) is some(tombstone) and tombstone.tags.has(pick)
-}
-
-// Whether `news` has a tombstone for that pick that is new to this ledger.
-pub spec fn Ledger.learns_of_removal(self, news: Ledger, pick: Tag) -> Bool {
-  any removal: Tag { not @seen.has(removal) and news.buries(removal, pick) }
-}
-
-pub spec fn Ledger.has_merged_picks(self, before: Ledger, news: Ledger) -> Bool {
-  every tag: Tag {
-    @seen.has(tag) == (before.seen.has(tag) or news.seen.has(tag))
-      and @picks.get(tag)
-        == if before.learns_of_removal(news, tag) {
-          none
-        } else if news.picks.has(tag) and not before.seen.has(tag) {
-          news.picks.get(tag)
-        } else {
-          before.picks.get(tag)
-        }
-  }
-}
-
-pub spec fn Ledger.gets_tombstone(self, news: Ledger, removal: Tag) -> Bool {
-  news.tombstones.has(removal) and not @seen.has(removal)
-}
-
-// Each tombstone here names the same picks as the one that it came from.
-pub spec fn Ledger.has_tombstones_from(self, before: Ledger, news: Ledger) -> Bool {
-  every removal: Tag, pick: Tag {
-    if @tombstones.has(removal) {
-      @buries(removal, pick)
-        == if before.gets_tombstone(news, removal) {
-          news.buries(removal, pick)
-        } else {
-          before.buries(removal, pick)
-        }
-    }
-  }
-}
-
 // A message stands alone, so it can be lost, repeated or overtaken by a later one.
 pub data Message {
   from: DeviceId,
@@ -82,11 +40,6 @@ pub type Device {
 
   // For each enrolled device, the changes that it's known to have seen. This is only in memory.
   pub readonly acks: List<Version>,
-}
-
-// Whether every other enrolled device is known to have seen that change.
-pub spec fn Device.has_every_ack(self, tag: Tag) -> Bool {
-  every peer in 0..@acks.size { peer == @id or @acks[peer].has(tag) }
 }
 
 pub fn Device.new(id: DeviceId, device_count: Size) -> Device {
@@ -376,4 +329,55 @@ fn Ledger.tags_of(self, photo: Str) -> Set<Tag> {
   }
 
   tags
+}
+
+// The rest of this file defines the terms that the claims above use.
+
+// Whether every other enrolled device is known to have seen that change.
+pub spec fn Device.has_every_ack(self, tag: Tag) -> Bool {
+  every peer in 0..@acks.size { peer == @id or @acks[peer].has(tag) }
+}
+
+// Whether the ledger holds that removal's tombstone, and it names that pick.
+pub spec fn Ledger.buries(self, removal: Tag, pick: Tag) -> Bool {
+  @tombstones.get(removal) is some(tombstone) and tombstone.tags.has(pick)
+}
+
+// Whether `news` has a tombstone for that pick that is new to this ledger.
+pub spec fn Ledger.learns_of_removal(self, news: Ledger, pick: Tag) -> Bool {
+  any removal: Tag { not @seen.has(removal) and news.buries(removal, pick) }
+}
+
+// This ledger has seen all that both had. It has gained the new picks, and lost those that a new
+// tombstone names.
+pub spec fn Ledger.has_merged_picks(self, before: Ledger, news: Ledger) -> Bool {
+  every tag: Tag {
+    @seen.has(tag) == (before.seen.has(tag) or news.seen.has(tag))
+      and @picks.get(tag)
+        == if before.learns_of_removal(news, tag) {
+          none
+        } else if news.picks.has(tag) and not before.seen.has(tag) {
+          news.picks.get(tag)
+        } else {
+          before.picks.get(tag)
+        }
+  }
+}
+
+pub spec fn Ledger.gets_tombstone(self, news: Ledger, removal: Tag) -> Bool {
+  news.tombstones.has(removal) and not @seen.has(removal)
+}
+
+// Each tombstone here names the same picks as the one that it came from.
+pub spec fn Ledger.has_tombstones_from(self, before: Ledger, news: Ledger) -> Bool {
+  every removal: Tag, pick: Tag {
+    if @tombstones.has(removal) {
+      @buries(removal, pick)
+        == if before.gets_tombstone(news, removal) {
+          news.buries(removal, pick)
+        } else {
+          before.buries(removal, pick)
+        }
+    }
+  }
 }
