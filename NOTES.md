@@ -19,3 +19,6 @@
 - Picking a photo that is already a favorite is a new pick, and beats a simultaneous removal.
 - Unpicking a photo that isn't a favorite on that device does nothing, and leaves no tombstone.
 - A device that crashes while it's offline is still offline when it restarts.
+- Taking a device offline or online, or crashing or restarting it, is allowed when it's in that
+  state already, and changes nothing.
+- `play` stops at a script's first mistake, after it has told the steps before it.
