@@ -94,6 +94,7 @@ pub fn Device.unpick(edit self, photo: Str) -> Tag? {
       == if before.picks.get(tag) == photo { none } else { before.picks.get(tag) }
   }
 
+  claim (result is not none) == before.holds(photo)
   claim if result is none { identical(self, old self) }
   claim if result is some(removal) {
     removal.device == @id and not before.seen.has(removal) and every tag: Tag {
@@ -336,6 +337,11 @@ fn Ledger.tags_of(self, photo: Str) -> Set<Tag> {
 // Whether every other enrolled device is known to have seen that change.
 pub spec fn Device.has_every_ack(self, tag: Tag) -> Bool {
   every peer in 0..@acks.size { peer == @id or @acks[peer].has(tag) }
+}
+
+// Whether the ledger has a pick of that photo.
+pub spec fn Ledger.holds(self, photo: Str) -> Bool {
+  any tag: Tag { @picks.get(tag) == photo }
 }
 
 // Whether the ledger holds that removal's tombstone, and it names that pick.

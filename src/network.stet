@@ -23,7 +23,7 @@ pub type Network {
   pub readonly in_flight: Map<MessageId, Message>,
   pub readonly sent_count: Size,
 
-  // Only `pick` and `unpick` add to this. It takes no room, and no device can read it.
+  // All that people have done. It takes no room, and no device can read it.
   pub readonly history: ProofOnly<History>,
 }
   claim @statuses.size == @devices.size
@@ -34,6 +34,9 @@ pub type Network {
   claim every method {
     (old @history).leads_to(@history) and nothing_returns(old @devices, @devices)
   }
+
+  // Only people pick and unpick. No fault or message does it for them.
+  claim every method except [pick, unpick] { identical(@history, old @history) }
 
 spec fn nothing_returns(before: [Device], after: [Device]) -> Bool {
   after.size == before.size and every id in 0..before.size {
@@ -47,6 +50,8 @@ spec fn nothing_returns(before: [Device], after: [Device]) -> Bool {
 }
 
 pub fn Network.new(device_count: Size) -> Network {
+  claim result.devices.size == device_count and identical(result.history, empty_history())
+
   Network {
     devices: List.filled_by(device_count, id => Device.new(id, device_count)),
     statuses: List.filled(device_count, Status {}),
@@ -59,6 +64,7 @@ pub fn Network.new(device_count: Size) -> Network {
 pub fn Network.pick(edit self, id: DeviceId, photo: Str) -> Tag {
   require id < @devices.size
   claim fails == not @statuses[id].is_running
+  claim if fails { identical(self, old self) }
   claim if succeeds { @devices[id].ledger.picks.get(result) == photo }
   claim if succeeds { identical(@history, (old @history).with_pick(result, photo)) }
 
@@ -79,9 +85,9 @@ pub fn Network.unpick(edit self, id: DeviceId, photo: Str) -> Tag? {
   require id < @devices.size
   spec ledger = (old @devices)[id].ledger
   claim fails == not @statuses[id].is_running
-  claim if succeeds {
-    every tag: Tag { @devices[id].ledger.picks.get(tag) != photo }
-  }
+  claim if fails or result is none { identical(self, old self) }
+  claim if succeeds { (result is not none) == ledger.holds(photo) }
+  claim if succeeds { not @devices[id].ledger.holds(photo) }
 
   claim if succeeds and result is some(removal) {
     not (old @history).has(removal)
@@ -125,7 +131,6 @@ pub fn Network.send(edit self, from: DeviceId, to: DeviceId) -> MessageId {
 // A copy of the message arrives, and the message stays in flight until it's dropped. Returns false
 // if the copy was lost because its recipient was offline or crashed.
 pub fn Network.deliver_copy(edit self, id: MessageId) -> Bool {
-  claim identical(@history, old @history)
   claim if (old @in_flight).get(id) is some(message) and @statuses[message.to].is_reachable() {
     succeeds and result and is_within(message.news.seen, @devices[message.to].ledger.seen)
   }
@@ -143,7 +148,6 @@ pub fn Network.drop(edit self, id: MessageId) {
 // Two devices swap their changes and acknowledge them, over a connection that doesn't fail.
 pub fn Network.sync(edit self, a: DeviceId, b: DeviceId) {
   require a < @devices.size and b < @devices.size
-  claim identical(@history, old @history)
   claim succeeds == (a != b and @statuses[a].is_reachable() and @statuses[b].is_reachable())
   claim if succeeds { have_seen_the_same(@devices[a], @devices[b]) }
 
@@ -157,7 +161,6 @@ pub fn Network.sync(edit self, a: DeviceId, b: DeviceId) {
 
 // All the reachable devices catch up with each other. Messages that are in flight stay there.
 pub fn Network.settle(edit self) {
-  claim identical(@history, old @history)
   claim every a in 0..@devices.size, b in 0..@devices.size {
     if @statuses[a].is_reachable() and @statuses[b].is_reachable() {
       have_seen_the_same(@devices[a], @devices[b])
@@ -184,7 +187,7 @@ pub fn Network.restart(edit self, id: DeviceId) { @statuses[id].is_running = tru
 
 fn Network.relay_through(edit self, hub: DeviceId) {
   require hub < @devices.size
-  claim identical(@history, old @history) and identical(@statuses, old @statuses)
+  claim identical(@statuses, old @statuses)
   claim every id in 0..@devices.size {
     if @statuses[id].is_reachable() { have_seen_the_same(@devices[id], @devices[hub]) }
   }
@@ -213,7 +216,7 @@ fn Network.relay_through(edit self, hub: DeviceId) {
 
 fn Network.tell(edit self, from: DeviceId, to: DeviceId) {
   require from < @devices.size and to < @devices.size
-  claim identical(@history, old @history) and identical(@statuses, old @statuses)
+  claim identical(@statuses, old @statuses)
   claim every id in 0..@devices.size { id == to or identical(@devices[id], (old @devices)[id]) }
   claim every tag: Tag {
     @devices[to].ledger.seen.has(tag)

@@ -1,5 +1,6 @@
 // The language that drives the network: a line that enrolls the devices, then a step on each line.
 import ./device { Photo }
+import ./history { Removal }
 import ./network { MessageId, Network }
 import ./version { DeviceId, Tag }
 
@@ -120,6 +121,31 @@ pub fn Step.line(self, roster: Roster) -> Text {
 pub type Outcome = done | tagged(Tag) | no_effect
 
 pub fn Step.run(self, edit network: Network) -> Outcome {
+  spec before = old network
+
+  // The history gains just the pick or the removal that the step asks for.
+  claim if succeeds and result is :tagged(tag) {
+    match self {
+      :pick(_, photo) => identical(network.history, before.history.with_pick(tag, photo))
+      :unpick(id, photo) => identical(network.history, before.history.with_removal(tag, Removal {
+        photo,
+        held: before.devices[id].ledger.picks,
+      }))
+      else => false
+    }
+  } else {
+    identical(network.history, before.history)
+  }
+
+  // Nobody's pick or removal is passed over.
+  claim if self is :pick(id, photo) and before.statuses[id].is_running {
+    succeeds and result is :tagged(tag) and network.devices[id].ledger.picks.get(tag) == photo
+  }
+
+  claim if self is :unpick(id, photo) and before.statuses[id].is_running {
+    succeeds and not network.devices[id].ledger.holds(photo)
+  }
+
   match self {
     :pick(device, photo) => return :tagged(network.pick(device, photo))
     :unpick(device, photo) => {
