@@ -38,6 +38,16 @@ pub type Network {
   // Only people pick and unpick. No fault or message does it for them.
   claim every method except [pick, unpick] { identical(@history, old @history) }
 
+  // A device that is away hears nothing, so its removals can't touch what was picked meanwhile.
+  claim every pub method except [pick, unpick] {
+    every id in 0..@devices.size {
+      (old @statuses)[id].is_reachable()
+        or identical(@devices[id].ledger, (old @devices)[id].ledger)
+    }
+  }
+
+  claim every method except [set_online, crash, restart] { identical(@statuses, old @statuses) }
+
 spec fn nothing_returns(before: [Device], after: [Device]) -> Bool {
   after.size == before.size and every id in 0..before.size {
     every tag: Tag {
@@ -47,6 +57,11 @@ spec fn nothing_returns(before: [Device], after: [Device]) -> Bool {
       }
     }
   }
+}
+
+spec fn only_changes(id: Int, before: [Device], after: [Device]) -> Bool {
+  after.size == before.size
+    and every other in 0..before.size { other == id or identical(after[other], before[other]) }
 }
 
 pub fn Network.new(device_count: Size) -> Network {
@@ -65,6 +80,7 @@ pub fn Network.pick(edit self, id: DeviceId, photo: Str) -> Tag {
   require id < @devices.size
   claim fails == not @statuses[id].is_running
   claim if fails { identical(self, old self) }
+  claim only_changes(id, old @devices, @devices)
   claim if succeeds { @devices[id].ledger.picks.get(result) == photo }
   claim if succeeds { identical(@history, (old @history).with_pick(result, photo)) }
 
@@ -86,6 +102,7 @@ pub fn Network.unpick(edit self, id: DeviceId, photo: Str) -> Tag? {
   spec ledger = (old @devices)[id].ledger
   claim fails == not @statuses[id].is_running
   claim if fails or result is none { identical(self, old self) }
+  claim only_changes(id, old @devices, @devices)
   claim if succeeds { (result is not none) == ledger.holds(photo) }
   claim if succeeds { not @devices[id].ledger.holds(photo) }
 
@@ -115,6 +132,8 @@ pub fn Network.unpick(edit self, id: DeviceId, photo: Str) -> Tag? {
 pub fn Network.send(edit self, from: DeviceId, to: DeviceId) -> MessageId {
   require from < @devices.size and to < @devices.size
   claim succeeds == (from != to and @statuses[from].is_reachable())
+  claim if fails { identical(self, old self) }
+  claim identical(@devices, old @devices)
   claim if succeeds {
     @in_flight.get(result) is some(message)
       and message.to == to
@@ -132,7 +151,12 @@ pub fn Network.send(edit self, from: DeviceId, to: DeviceId) -> MessageId {
 // if the copy was lost because its recipient was offline or crashed.
 pub fn Network.deliver_copy(edit self, id: MessageId) -> Bool {
   claim if (old @in_flight).get(id) is some(message) and @statuses[message.to].is_reachable() {
-    succeeds and result and is_within(message.news.seen, @devices[message.to].ledger.seen)
+    succeeds and result and only_changes(message.to, old @devices, @devices) and every tag: Tag {
+      @devices[message.to].ledger.seen.has(tag)
+        == ((old @devices)[message.to].ledger.seen.has(tag) or message.news.seen.has(tag))
+    }
+  } else {
+    (fails or not result) and identical(self, old self)
   }
 
   message = @in_flight.get(id) else fail Refusal.not_in_flight(id)
@@ -142,6 +166,8 @@ pub fn Network.deliver_copy(edit self, id: MessageId) -> Bool {
 }
 
 pub fn Network.drop(edit self, id: MessageId) {
+  claim identical(@devices, old @devices)
+
   _ = @in_flight.swap_remove(id) else fail Refusal.not_in_flight(id)
 }
 
@@ -149,6 +175,7 @@ pub fn Network.drop(edit self, id: MessageId) {
 pub fn Network.sync(edit self, a: DeviceId, b: DeviceId) {
   require a < @devices.size and b < @devices.size
   claim succeeds == (a != b and @statuses[a].is_reachable() and @statuses[b].is_reachable())
+  claim if fails { identical(self, old self) }
   claim if succeeds { have_seen_the_same(@devices[a], @devices[b]) }
 
   if a == b { fail Refusal.to_itself }
@@ -175,21 +202,43 @@ pub fn Network.settle(edit self) {
 }
 
 pub fn Network.set_online(edit self, id: DeviceId, is_online: Bool) {
+  require id < @devices.size
+  claim @statuses == (old @statuses).with_item_at(id, Status { ..(old @statuses)[id], is_online })
+  claim identical(@devices, old @devices)
+
   @statuses[id].is_online = is_online
 }
 
 pub fn Network.crash(edit self, id: DeviceId) {
+  require id < @devices.size
+  claim @statuses
+    == (old @statuses).with_item_at(id, Status { ..(old @statuses)[id], is_running: false })
+
+  // What's on disk survives.
+  claim identical(@devices[id].ledger, (old @devices)[id].ledger)
+  claim only_changes(id, old @devices, @devices)
+
   @statuses[id].is_running = false
   @devices[id].lose_memory()
 }
 
-pub fn Network.restart(edit self, id: DeviceId) { @statuses[id].is_running = true }
+pub fn Network.restart(edit self, id: DeviceId) {
+  require id < @devices.size
+  claim @statuses
+    == (old @statuses).with_item_at(id, Status { ..(old @statuses)[id], is_running: true })
+  claim identical(@devices, old @devices)
+
+  @statuses[id].is_running = true
+}
 
 fn Network.relay_through(edit self, hub: DeviceId) {
-  require hub < @devices.size
-  claim identical(@statuses, old @statuses)
+  require hub < @devices.size and @statuses[hub].is_reachable()
   claim every id in 0..@devices.size {
-    if @statuses[id].is_reachable() { have_seen_the_same(@devices[id], @devices[hub]) }
+    if @statuses[id].is_reachable() {
+      have_seen_the_same(@devices[id], @devices[hub])
+    } else {
+      identical(@devices[id], (old @devices)[id])
+    }
   }
 
   for id in 0..@devices.size {
@@ -216,8 +265,7 @@ fn Network.relay_through(edit self, hub: DeviceId) {
 
 fn Network.tell(edit self, from: DeviceId, to: DeviceId) {
   require from < @devices.size and to < @devices.size
-  claim identical(@statuses, old @statuses)
-  claim every id in 0..@devices.size { id == to or identical(@devices[id], (old @devices)[id]) }
+  claim only_changes(to, old @devices, @devices)
   claim every tag: Tag {
     @devices[to].ledger.seen.has(tag)
       == ((old @devices)[to].ledger.seen.has(tag) or (old @devices)[from].ledger.seen.has(tag))

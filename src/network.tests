@@ -34,6 +34,30 @@ test "a device that has crashed does nothing until it restarts" {
   expect network.devices[0].favorites() == ["cake", "veil"]
 }
 
+test "a device that crashes while it's offline restarts offline" {
+  var network = Network.new(2)
+  network.set_online(0, false)
+  network.crash(0)
+  network.restart(0)
+  _ = network.pick(0, "veil")
+  expect network.send(0, 1) fails :offline(0)
+}
+
+test "putting a device in the state that it's in changes nothing" {
+  var network = Network.new(2)
+  _ = network.pick(0, "veil")
+  network.sync(0, 1)
+  is_online = each(true, false)
+  is_running = each(true, false)
+  network.set_online(0, is_online)
+  if not is_running { network.crash(0) }
+
+  before = network
+  network.set_online(0, is_online)
+  if is_running { network.restart(0) } else { network.crash(0) }
+  expect network.devices == before.devices and network.statuses == before.statuses
+}
+
 test "a crash loses acknowledgments, so a tombstone waits for them again" {
   var network = Network.new(3)
   _ = network.pick(0, "veil")
