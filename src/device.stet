@@ -339,6 +339,21 @@ pub spec fn Device.has_every_ack(self, tag: Tag) -> Bool {
   every peer in 0..@acks.size { peer == @id or @acks[peer].has(tag) }
 }
 
+// Whether this device can tell that a device, which may be itself, has seen that change.
+pub spec fn Device.knows(self, peer: Int, tag: Tag) -> Bool {
+  if peer == @id { @ledger.seen.has(tag) } else { 0 <= peer < @acks.size and @acks[peer].has(tag) }
+}
+
+// This device has all the changes and acknowledgments that the other has.
+pub spec fn Device.has_heard(self, other: Device) -> Bool {
+  (every tag: Tag {
+    if other.ledger.seen.has(tag) { @ledger.seen.has(tag) }
+  })
+    and every peer: DeviceId, tag: Tag {
+      if other.knows(peer, tag) { @knows(peer, tag) }
+    }
+}
+
 // Whether the ledger has a pick of that photo.
 pub spec fn Ledger.holds(self, photo: Str) -> Bool {
   any tag: Tag { @picks.get(tag) == photo }

@@ -30,7 +30,15 @@ pub type Network {
   claim @history.fits(@devices)
   claim every _, message in @in_flight { @history.fits_message(message, @devices) }
 
-  // No step rewrites the history, makes a device forget a change, or brings back a removed pick.
+  // No device keeps a tombstone for which it has every acknowledgment.
+  claim every device in @devices {
+    every removal: Tag {
+      not (device.ledger.tombstones.has(removal) and device.has_every_ack(removal))
+    }
+  }
+
+  // No step rewrites the history, makes a device forget a change, or brings back a pick or a
+  // tombstone that has gone.
   claim every method {
     (old @history).leads_to(@history) and nothing_returns(old @devices, @devices)
   }
@@ -54,7 +62,42 @@ spec fn nothing_returns(before: [Device], after: [Device]) -> Bool {
       if before[id].ledger.seen.has(tag) {
         after[id].ledger.seen.has(tag)
           and (before[id].ledger.picks.has(tag) or not after[id].ledger.picks.has(tag))
+          and (before[id].ledger.tombstones.has(tag) or not after[id].ledger.tombstones.has(tag))
       }
+    }
+  }
+}
+
+// Each device has now heard all that each had heard before.
+pub spec fn has_spread(before: [Device], after: [Device]) -> Bool {
+  after.size == before.size
+    and every a in 0..before.size, b in 0..before.size { after[a].has_heard(before[b]) }
+}
+
+pub spec fn Network.is_all_reachable(self) -> Bool {
+  every status in @statuses { status.is_reachable() }
+}
+
+pub spec fn Network.has_no_tombstones(self) -> Bool {
+  every device in @devices { device.ledger.tombstones.is_empty() }
+}
+
+// After one round every device has every change, and after a second it knows that the others do.
+pub proof fn two_rounds_clear_the_tombstones(start: Network, middle: Network, end: Network) {
+  require has_spread(start.devices, middle.devices), has_spread(middle.devices, end.devices)
+  require identical(end.history, start.history)
+  claim end.has_no_tombstones()
+
+  prove every id in 0..end.devices.size { end.devices[id].ledger.tombstones.is_empty() } by {
+    if end.devices[id].ledger.tombstones.entry_list().first() is some(entry) {
+      spec removal = entry.key
+      prove end.devices[id].ledger.tombstones.has(removal) and start.history.has(removal)
+      prove every peer in 0..end.devices.size { end.devices[id].knows(peer, removal) } by {
+        prove middle.devices[peer].has_heard(start.devices[removal.device])
+        prove middle.devices[peer].knows(peer, removal)
+      }
+
+      prove end.devices[id].has_every_ack(removal)
     }
   }
 }
@@ -194,11 +237,18 @@ pub fn Network.settle(edit self) {
     }
   }
 
+  claim if (old self).is_all_reachable() { @has_no_tombstones() }
+
   hub = @statuses.find_where(status => status.is_reachable()) else return
 
   // The first round spreads the changes, and the second spreads their acknowledgments.
+  spec start = self
   @relay_through(hub)
+  spec middle = self
   @relay_through(hub)
+  prove if start.is_all_reachable() { @has_no_tombstones() } by {
+    two_rounds_clear_the_tombstones(start, middle, self)
+  }
 }
 
 pub fn Network.set_online(edit self, id: DeviceId, is_online: Bool) {
@@ -241,17 +291,25 @@ fn Network.relay_through(edit self, hub: DeviceId) {
     }
   }
 
+  claim if (old self).is_all_reachable() { has_spread(old @devices, @devices) }
+
+  spec start = @devices
   for id in 0..@devices.size {
+    invariant @devices[hub].has_heard(start[hub]) and only_changes(hub, start, @devices)
     invariant every done in 0..id {
-      if @statuses[done].is_reachable() {
-        is_within(@devices[done].ledger.seen, @devices[hub].ledger.seen)
-      }
+      if @statuses[done].is_reachable() { @devices[hub].has_heard(start[done]) }
     }
 
     if id != hub and @statuses[id].is_reachable() { @tell(id, hub) }
   }
 
+  spec gathered = @devices[hub]
   for id in 0..@devices.size {
+    invariant identical(@devices[hub], gathered)
+    invariant every done in 0..id {
+      if @statuses[done].is_reachable() { @devices[done].has_heard(gathered) }
+    }
+
     invariant every other in 0..@devices.size {
       if @statuses[other].is_reachable() {
         is_within(@devices[other].ledger.seen, @devices[hub].ledger.seen)
@@ -266,6 +324,7 @@ fn Network.relay_through(edit self, hub: DeviceId) {
 fn Network.tell(edit self, from: DeviceId, to: DeviceId) {
   require from < @devices.size and to < @devices.size
   claim only_changes(to, old @devices, @devices)
+  claim @devices[to].has_heard((old @devices)[from]) and @devices[to].has_heard((old @devices)[to])
   claim every tag: Tag {
     @devices[to].ledger.seen.has(tag)
       == ((old @devices)[to].ledger.seen.has(tag) or (old @devices)[from].ledger.seen.has(tag))
