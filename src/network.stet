@@ -54,6 +54,11 @@ pub type Network {
     }
   }
 
+  // Only a crash loses an acknowledgment.
+  claim every method except [crash] {
+    every id in 0..@devices.size { @devices[id].has_heard((old @devices)[id]) }
+  }
+
   claim every method except [set_online, crash, restart] { identical(@statuses, old @statuses) }
 
 spec fn nothing_returns(before: [Device], after: [Device]) -> Bool {
@@ -180,7 +185,9 @@ pub fn Network.send(edit self, from: DeviceId, to: DeviceId) -> MessageId {
   claim if succeeds {
     @in_flight.get(result) is some(message)
       and message.to == to
+      and message.from == from
       and identical(message.news.seen, @devices[from].ledger.seen)
+      and identical(message.acks, @devices[from].acks)
   }
 
   if from == to { fail Refusal.to_itself }
@@ -324,7 +331,7 @@ fn Network.relay_through(edit self, hub: DeviceId) {
 fn Network.tell(edit self, from: DeviceId, to: DeviceId) {
   require from < @devices.size and to < @devices.size
   claim only_changes(to, old @devices, @devices)
-  claim @devices[to].has_heard((old @devices)[from]) and @devices[to].has_heard((old @devices)[to])
+  claim @devices[to].has_heard((old @devices)[from])
   claim every tag: Tag {
     @devices[to].ledger.seen.has(tag)
       == ((old @devices)[to].ledger.seen.has(tag) or (old @devices)[from].ledger.seen.has(tag))

@@ -1,0 +1,84 @@
+// Proves that tombstones go even if some devices never meet, and only single messages get through.
+// The program doesn't call this module.
+import ./network { Network, has_spread, two_rounds_clear_the_tombstones }
+import ./version { DeviceId, Tag }
+
+// Messages pass along a route that takes in every device, and back again, twice. A route may visit
+// a device more than once, so there is one whenever the devices can all reach each other somehow.
+pub fn any_route_clears_the_tombstones(edit network: Network, route: [DeviceId]) {
+  proved require network.is_all_reachable() and takes_in_everyone(route, network.devices.size)
+  claim succeeds and network.has_no_tombstones()
+  claim identical(network.history, (old network).history)
+
+  // Every device has also seen every pick and removal.
+  claim every device in network.devices {
+    every tag: Tag { device.ledger.seen.has(tag) == network.history.has(tag) }
+  }
+
+  spec start = network
+  there_and_back(edit network, route)
+  spec middle = network
+  there_and_back(edit network, route)
+  proof two_rounds_clear_the_tombstones(start, middle, network)
+}
+
+spec fn takes_in_everyone(route: [DeviceId], device_count: Int) -> Bool {
+  (every id in route { id < device_count })
+    and (every id in 0..device_count { route.has(id) })
+    and (every at in 1..route.size { route[at - 1] != route[at] })
+}
+
+fn there_and_back(edit network: Network, route: [DeviceId]) {
+  proved require network.is_all_reachable() and takes_in_everyone(route, network.devices.size)
+  spec start = old network
+  claim succeeds and has_spread(start.devices, network.devices)
+  claim identical(network.history, start.history) and identical(network.statuses, start.statuses)
+
+  if route.is_empty() { return }
+  pass_along(edit network, route)
+  spec middle = network
+  pass_along(edit network, route.reversed())
+  prove every id in route {
+    network.devices[id].has_heard(middle.devices[route[route.size - 1]])
+  }
+}
+
+fn pass_along(edit network: Network, route: [DeviceId]) {
+  proved require network.is_all_reachable() and route.size > 0
+  proved require every id in route { id < network.devices.size }
+  proved require every at in 1..route.size { route[at - 1] != route[at] }
+  spec start = old network
+  claim succeeds
+  claim identical(network.history, start.history) and identical(network.statuses, start.statuses)
+  claim every id in route { network.devices[id].has_heard(start.devices[route[0]]) }
+  claim every id in route {
+    network.devices[route[route.size - 1]].has_heard(start.devices[id])
+  }
+
+  for at in 1..route.size {
+    invariant identical(network.history, start.history)
+      and identical(network.statuses, start.statuses)
+    invariant every id in 0..start.devices.size { network.devices[id].has_heard(start.devices[id]) }
+    invariant every done in 0..at {
+      network.devices[route[done]].has_heard(start.devices[route[0]])
+    }
+
+    invariant every done in 0..at {
+      network.devices[route[at - 1]].has_heard(start.devices[route[done]])
+    }
+
+    pass_on(edit network, route[at - 1], route[at])
+  }
+}
+
+fn pass_on(edit network: Network, from: DeviceId, to: DeviceId) {
+  proved require network.is_all_reachable()
+  proved require from < network.devices.size and to < network.devices.size and from != to
+  spec start = old network
+  claim succeeds and network.devices[to].has_heard(start.devices[from])
+  claim every id in 0..start.devices.size { network.devices[id].has_heard(start.devices[id]) }
+  claim identical(network.history, start.history) and identical(network.statuses, start.statuses)
+
+  message = network.send(from, to)
+  _ = network.deliver_copy(message)
+}
