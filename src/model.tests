@@ -2,10 +2,13 @@
 // every message holds all that its sender knows.
 import random
 import ./network { Network }
+import ./version { Tag }
 
-const device_count = 3
+const most_devices = 6
 
-type Id = Int where 0 <= it < device_count
+// An event that names a device beyond those enrolled counts round to the first again.
+type Id = Int where 0 <= it < most_devices
+type DeviceCount = Int where 1 <= it <= most_devices
 type Shot = veil | cake
 
 // A message is chosen by its position among those in flight.
@@ -18,51 +21,111 @@ type Event =
   | set_online(Id, Bool)
   | crash(Id)
   | restart(Id)
+  | sync(Id, Id)
+  | settle
 
 // Changes are known by their positions in `Model.changes`.
 type Change = picked(Shot) | removed(Shot, seen: Set<Int>)
 
-data Letter { id: Int, to: Id, known: Set<Int> }
+// For each device, the changes that someone can tell it has seen.
+type View = List<Set<Int>>
+
+data Letter { id: Int, to: Id, view: View }
 
 type Model {
+  size: DeviceCount,
+  views: List<View>,
+
+  // For each device, the changes that it has at some time known every device to have seen.
+  acknowledged: List<Set<Int>>,
   changes: List<Change> = [],
-  known: List<Set<Int>> = List.filled(device_count, Set<Int>()),
+  tags: List<Tag> = [],
   offline: Set<Id> = Set(),
   crashed: Set<Id> = Set(),
   letters: List<Letter> = [],
 }
 
-fn Model.is_favorite(self, id: Id, shot: Shot) -> Bool {
-  @known[id].any(pick => @changes[pick] == :picked(shot) and not @is_removed(id, pick, shot))
+fn Model.new(size: DeviceCount) -> Model {
+  nothing = List.filled(size, Set<Int>())
+  Model { size, views: List.filled(size, nothing), acknowledged: nothing }
+}
+
+fn Model.known(self, id: Id) -> read Set<Int> { @views[id][id] }
+
+fn Model.picks_of(self, id: Id, shot: Shot) -> List<Int> {
+  @known(id).keys().filter(at => @changes[at] == :picked(shot) and not @is_removed(id, at, shot))
 }
 
 fn Model.is_removed(self, id: Id, pick: Int, shot: Shot) -> Bool {
-  @known[id].any(at => @changes[at] is :removed(which, seen) and which == shot and seen.has(pick))
+  @known(id).any(at => @changes[at] is :removed(which, seen) and which == shot and seen.has(pick))
 }
 
 fn Model.is_away(self, id: Id) -> Bool { @offline.has(id) or @crashed.has(id) }
 
-fn Model.record(edit self, id: Id, take change: Change) {
-  @known[id].add(@changes.size)
+fn Model.record(edit self, id: Id, take change: Change, tag: Tag) {
+  expect not @tags.has(tag)
+  @views[id][id].add(@changes.size)
   @changes.push(change)
+  @tags.push(tag)
+  @note_acknowledgments(id)
+}
+
+fn Model.hear(edit self, id: Id, view: View) {
+  for peer, seen in view {
+    @views[id][peer].add_all(seen)
+    @views[id][id].add_all(seen)
+  }
+
+  @note_acknowledgments(id)
+}
+
+fn Model.note_acknowledgments(edit self, id: Id) {
+  for at in 0..@changes.size {
+    if @views[id].all(seen => seen.has(at)) { @acknowledged[id].add(at) }
+  }
+}
+
+// They talk until none has anything to add.
+fn Model.catch_up(edit self, group: [Id]) {
+  loop {
+    before = @views
+    for from in group {
+      for to in group { @hear(to, before[from]) }
+    }
+
+    if @views == before { return }
+  }
+}
+
+fn Event.among(self, size: DeviceCount) -> Event {
+  match self {
+    :pick(id, shot) => :pick(id % size, shot)
+    :unpick(id, shot) => :unpick(id % size, shot)
+    :send(from, to) => :send(from % size, to % size)
+    :set_online(id, is_online) => :set_online(id % size, is_online)
+    :crash(id) => :crash(id % size)
+    :restart(id) => :restart(id % size)
+    :sync(a, b) => :sync(a % size, b % size)
+    :arrive(_) | :lose(_) | :settle => self
+  }
 }
 
 fn run_both(edit model: Model, edit network: Network, event: Event) {
-  match event {
+  match event.among(model.size) {
     :pick(id, shot) => if not model.crashed.has(id) {
-      model.record(id, :picked(shot))
-      _ = network.pick(id, shot.name)
+      model.record(id, :picked(shot), network.pick(id, shot.name))
     }
     :unpick(id, shot) => if not model.crashed.has(id) {
-      if model.is_favorite(id, shot) { model.record(id, :removed(shot, model.known[id])) }
-      _ = network.unpick(id, shot.name)
+      removal = network.unpick(id, shot.name)
+      expect (removal is none) == model.picks_of(id, shot).is_empty()
+      if removal is some(tag) { model.record(id, :removed(shot, model.known(id)), tag) }
     }
     :send(from, to) => if from != to and not model.is_away(from) {
-      model.letters.push(Letter { id: network.send(from, to), to, known: model.known[from] })
+      model.letters.push(Letter { id: network.send(from, to), to, view: model.views[from] })
     }
     :arrive(at) => if model.letters.size > 0 {
       letter = model.letters[Int(at) % model.letters.size]
-      if not model.is_away(letter.to) { model.known[letter.to].add_all(letter.known) }
+      if not model.is_away(letter.to) { model.hear(letter.to, letter.view) }
       _ = network.deliver_copy(letter.id)
     }
     :lose(at) => if model.letters.size > 0 {
@@ -74,52 +137,66 @@ fn run_both(edit model: Model, edit network: Network, event: Event) {
     }
     :crash(id) => {
       model.crashed.add(id)
+      for peer in 0..model.size {
+        if peer != id { model.views[id][peer].clear() }
+      }
+
       network.crash(id)
     }
     :restart(id) => {
       model.crashed.swap_remove(id)
       network.restart(id)
     }
-  }
-
-  expect_alike(model, network)
-}
-
-fn expect_alike(model: Model, network: Network) {
-  for id in 0..device_count {
-    device = network.devices[id]
-    favorites = Shot.all.filter(shot => model.is_favorite(id, shot))
-    expect device.favorites() == favorites.map(shot => "{shot.name}").sorted()
-
-    // There's a tombstone for each removal that some device hasn't heard of.
-    for shot in Shot.all {
-      needed = model.known[id].count(at => {
-        model.changes[at] is :removed(which, _)
-          and which == shot
-          and model.known.any(known => not known.has(at))
-      })
-
-      expect device.ledger.tombstones.count((_, tombstone) => tombstone.photo == shot.name)
-        >= needed
+    :sync(a, b) => if a != b and not model.is_away(a) and not model.is_away(b) {
+      model.catch_up([a, b])
+      network.sync(a, b)
+    }
+    :settle => {
+      everyone: List<Id> = List.filled_by(model.size, id => id)
+      model.catch_up(everyone.filter(id => not model.is_away(id)))
+      network.settle()
     }
   }
+
+  for id in 0..model.size { expect_alike(model, network, id) }
 }
 
-// Everyone comes back, and messages pass up and down a chain, whose two ends never meet. Then every
-// old message turns up.
+fn expect_alike(model: Model, network: Network, id: Id) {
+  var picks = Map<Tag, Text>(), tombstones = Map<Tag, Text>()
+  for shot in Shot.all {
+    for at in model.picks_of(id, shot) { picks[model.tags[at]] = shot.name }
+  }
+
+  device = network.devices[id]
+  expect device.ledger.picks == picks
+  expect device.favorites() == Set.of(picks.values()).keys().sorted()
+
+  for at in model.known(id) {
+    :removed(shot, _) = model.changes[at] else continue
+    if not model.acknowledged[id].has(at) { tombstones[model.tags[at]] = shot.name }
+
+    // Whatever was acknowledged, there's a tombstone while some device hasn't heard of the removal.
+    for peer in 0..model.size {
+      expect model.known(peer).has(at) or device.ledger.tombstones.has(model.tags[at])
+    }
+  }
+
+  expect Map.of_pairs(device.ledger.tombstones.map((tag, held) => (tag, held.photo))) == tombstones
+}
+
+// Everyone comes back, and messages pass up and down a chain, in which only neighbors meet. Then
+// every old message turns up.
 fn expect_recovery(edit model: Model, edit network: Network) {
-  for id in 0..device_count {
+  for id in 0..model.size {
     run_both(edit model, edit network, :restart(id))
     run_both(edit model, edit network, :set_online(id, true))
   }
 
   stale = replace(edit model.letters, [])
-  for _ in 0..2 {
-    for (from, to) in [(0, 1), (1, 2), (2, 1), (1, 0)] {
-      for event in [Event.send(from, to), :arrive(0), :lose(0)] {
-        run_both(edit model, edit network, event)
-      }
-    }
+  up = List.filled_by(model.size - 1, id => Event.send(id, id + 1))
+  down = List.filled_by(model.size - 1, id => Event.send(id + 1, id)).reversed()
+  for send in up + down + up + down {
+    for event in [send, :arrive(0), :lose(0)] { run_both(edit model, edit network, event) }
   }
 
   agreed = network.devices[0].favorites()
@@ -135,26 +212,27 @@ fn expect_recovery(edit model: Model, edit network: Network) {
   }
 }
 
-test "any events leave the devices as the model has them" (events: List<Event>) {
-  var model = Model {}, network = Network.new(device_count)
+test "any events leave the devices as the model has them" (size: DeviceCount, events: List<Event>) {
+  var model = Model.new(size), network = Network.new(size)
   for event in events { run_both(edit model, edit network, event) }
   expect_recovery(edit model, edit network)
 }
 
 // Generated lists are short, and their devices are mostly away. These runs are long and talkative
 // enough for tombstones to be thrown away while old messages are still in flight.
-test "so do long runs" (seed: u32) {
-  var rng = random.new(seed), model = Model {}, network = Network.new(device_count)
+test "so do long runs" (size: DeviceCount, seed: u32) {
+  var rng = random.new(seed), model = Model.new(size), network = Network.new(size)
   for _ in 0..200 {
-    id = rng.below(device_count)
+    id = rng.below(size)
     shot = Shot.all[rng.below(Shot.all.size)]
-    event: Event = match rng.below(20) {
+    event: Event = match rng.below(21) {
       0..=1 => :pick(id, shot)
       2..=3 => :unpick(id, shot)
-      4..=8 => :send(id, rng.below(device_count))
+      4..=8 => :send(id, rng.below(size))
       9..=13 => :arrive(u8(rng.below(256)))
       14..=16 => :lose(u8(rng.below(256)))
       17 => :set_online(id, rng.chance(0.8))
+      18 => if rng.chance(0.2) { :settle } else { :sync(id, rng.below(size)) }
       else => if rng.chance(0.2) { :crash(id) } else { :restart(id) }
     }
 
