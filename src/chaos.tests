@@ -24,6 +24,94 @@ test "the usual plan has every fault, and each can be turned off" {
   expect usual.difference(verbs_of(Plan { offline: 0 })) == Set.of<Text>(["offline", "online"])
 }
 
+// With no device away, each tick ends with a send, so the sends count the ticks.
+fn steady_plan(delay: Count) -> Plan { Plan { delay, ticks: 20_000, crashes: 0, offline: 0 } }
+
+// How many ticks each message or copy was on its way, up to the end of the last tick.
+fn waits_of(plan: Plan) -> List<Int> {
+  var left_at = List<Int>(), waits = List<Int>()
+  for step in steps_of(plan) {
+    now = left_at.size
+    match step {
+      :send(_, _) => left_at.push(now)
+      :deliver(id) | :repeat(id) | :lose(id) => {
+        waits.push(now - left_at[id - 1])
+        left_at[id - 1] = now
+      }
+      :settle => break
+      else => {}
+    }
+  }
+
+  expect left_at.size == plan.ticks
+  waits
+}
+
+test "messages take every number of ticks up to the delay, and no more" {
+  delay = each(1, 3, 7, 40)
+  expect Set.of(waits_of(steady_plan(delay))) == Set.of(List.filled_by(delay, at => at + 1))
+}
+
+test "most messages are quick, and a few take most of a long delay" {
+  delay = each(300, 2000)
+  waits = waits_of(steady_plan(delay))
+  expect is_about(90, waits.count(wait => wait <= 5), waits.size)
+  expect is_about(5, waits.count(wait => wait > delay / 2), waits.size)
+  expect waits.any(wait => wait > delay * 95 / 100) and waits.all(wait => wait <= delay)
+}
+
+test "a delay that is longer than the run holds the slow messages to the end" {
+  plan = steady_plan(Int.max_value())
+  steps = steps_of(plan)
+  settle = steps.find(:settle) else panic("every run settles")
+  expect is_about(10, steps[settle..].count(step => step is :deliver(_)), plan.ticks)
+}
+
+// To within two percentage points.
+fn is_about(percent: Int, part: Int, whole: Int) -> Bool {
+  whole > 0 and (part * 100 - percent * whole).abs() <= 2 * whole
+}
+
+test "messages are lost and repeated as often as the plan says" {
+  (loss, repeats) = each((20, 10), (60, 40))
+  steps = steps_of(Plan { ..steady_plan(5), loss, repeats })
+  lost = steps.count(step => step is :lose(_))
+  repeated = steps.count(step => step is :repeat(_))
+  arrived = repeated + steps.count(step => step is :deliver(_))
+  expect is_about(loss, lost, lost + arrived) and is_about(repeats, repeated, arrived)
+}
+
+test "devices crash and go offline as often as the plan says, and come back during the run" {
+  percent = each(5, 30)
+
+  // Each turn that ends with a send leads to one in which that device may leave.
+  for plan in [
+    Plan { ..steady_plan(5), crashes: percent },
+    Plan { ..steady_plan(5), offline: percent },
+  ] {
+    steps = steps_of(plan)
+    left = steps.count(step => step is :crash(_) | :offline(_))
+    expect is_about(percent, left, steps.count(step => step is :send(_, _)))
+    expect left > 100
+  }
+}
+
+test "every device picks and unpicks every photo, and sends to every other" {
+  steps = Set.of(steps_of(Plan { devices: 3, photos: 2 })
+    .filter(step => { step is :pick(_, _) | :unpick(_, _) | :send(_, _) }))
+
+  var expected = Set<Step>()
+  for id in 0..3 {
+    for photo in ["IMG_0001", "IMG_0002"] {
+      expected.extend([:pick(id, photo), :unpick(id, photo)])
+    }
+
+    expected.extend([:send(id, (id + 1) % 3), :send(id, (id + 2) % 3)])
+  }
+
+  expect steps == expected
+}
+
 // These bounds only keep the test quick.
 type FewDevices = DeviceCount where it <= 6
 type FewTicks = Size where it <= 400
