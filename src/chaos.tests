@@ -129,3 +129,36 @@ test "every step can happen, and the run ends with all caught up" (
     expect device.ledger.tombstones.is_empty()
   }
 }
+
+// Plays a run up to and including its settle. Returns the network, and the steps that are left.
+fn run_until_settled(plan: Plan) -> (Network, List<Step>) {
+  var network = Network.new(plan.devices), steps = steps_of(plan)
+  settle = steps.find(:settle) else panic("every run settles")
+  rest = steps.split_off(settle + 1)
+  for step in steps { _ = step.run(edit network) }
+  (network, rest)
+}
+
+test "whatever is in flight after the last tick arrives once every tombstone is gone" (
+  plan: Plan,
+  devices: FewDevices,
+  ticks: FewTicks,
+) {
+  short = Plan { ..plan, devices, ticks }
+  (network, rest) = run_until_settled(short)
+  expect network.statuses.all(status => status.is_reachable())
+  expect network.devices.all(device => device.ledger.tombstones.is_empty())
+  expect rest == network.in_flight.keys().sorted().map(id => Step.deliver(id)) + [Step.show]
+
+  // No message can arrive in the tick that it was sent in, so this one at least is left.
+  steady = Plan { ..short, crashes: 0, offline: 0 }
+  if devices > 1 and ticks > 0 { expect run_until_settled(steady).1.has(:deliver(ticks)) }
+}
+
+test "the usual run ends with old messages that carry picks whose tombstones are gone" {
+  (network, _) = run_until_settled(Plan { seed: each(1, 2, 3, 4, 5) })
+  expect network.devices.all(device => device.ledger.tombstones.is_empty())
+  expect network.in_flight.any(
+    (_, late) => not network.devices[late.to].stale_picks(late).is_empty()
+  )
+}
