@@ -31,6 +31,11 @@ pub spec fn History.is_removed(self, seen: Version, pick: Tag) -> Bool {
   any removal: Tag { seen.has(removal) and @removes(removal, pick) }
 }
 
+// The photo of a pick that was made, unless anyone at all has removed that pick.
+pub spec fn History.standing_photo(self, pick: Tag) -> Photo? {
+  if any removal: Tag { @removes(removal, pick) } { none } else { @picks.get(pick) }
+}
+
 // The ledger has nothing that didn't happen, and no pick whose removal it has seen.
 pub spec fn History.backs(self, ledger: Ledger) -> Bool {
   (every tag: Tag {

@@ -31,6 +31,9 @@ fn print_script(plan: Plan) {
 }
 
 fn main() -> u8 {
+  // No test can reach this case, since the devices always converge.
+  claim every Simulation.run(_) returned simulation { simulation.has_converged() or result == 1 }
+
   command = cli.read<Command>("proofsync") catch e { return cli.report(e) }
   match command {
     :play(file) => play(file) catch e {

@@ -1,10 +1,21 @@
 // Runs a made-up script without telling each step, and sums it up.
 import ./chaos { Plan }
+import ./device { Photo }
 import ./network { Network }
-import ./report { describe_network }
+import ./report { describe_network, tag_name }
 import ./script { Step }
+import ./version { Tag }
 
-pub type Simulation { plan: Plan, network: Network, tally: Tally = Tally {} }
+pub type Simulation {
+  plan: Plan,
+  network: Network,
+
+  // The picks that were made and that nobody has removed, which every device should end up with.
+  // They're worked out from the steps, and never from the picks or tombstones that a device holds.
+  standing: Map<Tag, Photo> = Map(),
+  tally: Tally = Tally {},
+}
+  claim every pick: Tag { @standing.get(pick) == @network.history.standing_photo(pick) }
 
 data Tally {
   picks: Int = 0,
@@ -30,8 +41,15 @@ fn Simulation.take_step(edit self, step: Step) {
   stale_picks = @count_stale_picks(step)
   outcome = step.run(edit @network)
   match (step, outcome) {
-    (:pick(_, _), _) => @tally.picks += 1
-    (:unpick(_, _), :tagged(_)) => @tally.removals += 1
+    (:pick(_, photo), :tagged(tag)) => {
+      @tally.picks += 1
+      @standing[tag] = photo
+    }
+    (:unpick(id, photo), :tagged(_)) => {
+      @tally.removals += 1
+      seen = @network.devices[id].ledger.seen
+      @standing.retain((pick, picked) => not (picked == photo and seen.has(pick)))
+    }
     (:lose(_), _) | (:deliver(_), :no_effect) => @tally.lost += 1
     (:deliver(_), :done) => @tally.stale_picks += stale_picks
     (:repeat(_), :done) => {
@@ -54,11 +72,18 @@ fn Simulation.count_stale_picks(self, step: Step) -> Int {
   @network.devices[message.to].stale_picks(message).size
 }
 
-// Whether every device has the same picks, and no tombstones.
+// Whether every device holds just the picks that nobody has removed, and no tombstones.
 pub fn Simulation.has_converged(self) -> Bool {
-  first = @network.devices[0].ledger
+  claim if result {
+    @network.has_no_tombstones() and every device in @network.devices {
+      every pick: Tag {
+        device.ledger.picks.get(pick) == @network.history.standing_photo(pick)
+      }
+    }
+  }
+
   @network.devices.all(device => {
-    device.ledger.picks == first.picks and device.ledger.tombstones.is_empty()
+    device.ledger.picks == @standing and device.ledger.tombstones.is_empty()
   })
 }
 
@@ -73,7 +98,7 @@ pub fn Simulation.summary(self) -> List<Text> {
 
   if not @has_converged() {
     lines.push("THE DEVICES DID NOT CONVERGE")
-    return lines + describe_network(@network, @plan.roster())
+    return lines + describe_network(@network, @plan.roster()) + @describe_wrong_picks()
   }
 
   favorites = @network.devices[0].favorites()
@@ -81,5 +106,23 @@ pub fn Simulation.summary(self) -> List<Text> {
     "All devices agree on {favorites.size.with_noun("favorite", "favorites")}, and no tombstones are left."
   )
   for photo in favorites { lines.push("  {photo}") }
+  lines
+}
+
+fn Simulation.describe_wrong_picks(self) -> List<Text> {
+  var lines = List<Text>()
+  roster = @plan.roster()
+  for id, device in @network.devices {
+    for tag, photo in @standing {
+      if device.ledger.picks.get(tag) == photo { continue }
+      lines.push("{roster.name(id)} lacks pick {tag_name(tag, roster)} of {photo}")
+    }
+
+    for tag, photo in device.ledger.picks {
+      if @standing.get(tag) == photo { continue }
+      lines.push("{roster.name(id)} shouldn't have pick {tag_name(tag, roster)} of {photo}")
+    }
+  }
+
   lines
 }

@@ -2,14 +2,72 @@ test "devices that differ, or still hold a tombstone, haven't converged" {
   var simulation = Simulation { plan: Plan { devices: 2 }, network: Network.new(2) }
   simulation.take_step(:pick(0, "veil"))
   expect not simulation.has_converged()
-  expect simulation.summary()[5..]
-    == ["THE DEVICES DID NOT CONVERGE", "studio: veil", "client1: no favorites"]
+  expect simulation.summary()[5..] == [
+    "THE DEVICES DID NOT CONVERGE",
+    "studio: veil",
+    "client1: no favorites",
+    "client1 lacks pick studio:1 of veil",
+  ]
 
   simulation.take_step(:unpick(0, "veil"))
   expect not simulation.has_converged()
 
   simulation.take_step(:settle)
   expect simulation.has_converged() and simulation.tally.most_tombstones == 1
+}
+
+// The devices can't go wrong, so these tests stand in for a fault by going behind the simulation's
+// back.
+test "devices that have all lost a pick haven't converged, even if the photo is still a favorite" {
+  var simulation = Simulation { plan: Plan { devices: 2 }, network: Network.new(2) }
+  simulation.take_step(:pick(0, "veil"))
+  _ = simulation.network.unpick(0, "veil")
+  simulation.take_step(:pick(1, "veil"))
+  simulation.take_step(:settle)
+  expect not simulation.has_converged()
+  expect simulation.summary()[5..] == [
+    "THE DEVICES DID NOT CONVERGE",
+    "studio: veil",
+    "client1: veil",
+    "studio lacks pick studio:1 of veil",
+    "client1 lacks pick studio:1 of veil",
+  ]
+}
+
+test "devices that have all got a removed pick back haven't converged" {
+  var simulation = Simulation { plan: Plan { devices: 2 }, network: Network.new(2) }
+  simulation.take_step(:pick(0, "veil"))
+  simulation.take_step(:settle)
+  before = simulation.network
+  simulation.take_step(:unpick(1, "veil"))
+  simulation.network = before
+  expect not simulation.has_converged()
+  expect simulation.summary()[5..] == [
+    "THE DEVICES DID NOT CONVERGE",
+    "studio: veil",
+    "client1: veil",
+    "studio shouldn't have pick studio:1 of veil",
+    "client1 shouldn't have pick studio:1 of veil",
+  ]
+}
+
+test "a pick that beat a simultaneous removal is expected on every device" {
+  var simulation = Simulation { plan: Plan { devices: 2 }, network: Network.new(2) }
+  for step in [Step.pick(0, "veil"), :settle, :pick(0, "veil"), :unpick(1, "veil"), :settle] {
+    simulation.take_step(step)
+  }
+
+  expect simulation.has_converged()
+  expect simulation.summary()[5..]
+    == ["All devices agree on 1 favorite, and no tombstones are left.", "  veil"]
+}
+
+// These bounds only keep the test quick.
+type FewDevices = Int where 1 <= it <= 8
+type FewTicks = Size where it <= 400
+
+test "every made-up run converges" (plan: Plan, devices: FewDevices, ticks: FewTicks) {
+  expect Simulation.run(Plan { ..plan, devices, ticks }).has_converged()
 }
 
 test "while every message is lost, no tombstone goes" {
