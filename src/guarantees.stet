@@ -1,6 +1,7 @@
 // The rules in NOTES.md that can be read off the network's state. Each is proved for every Network,
 // and so after any run of steps, with any number of devices. The rules about a single step are
 // claims on Network and its methods.
+import ./device { Photo }
 import ./history { have_seen_the_same }
 import ./network { Network }
 import ./version { DeviceId, Tag }
@@ -17,6 +18,27 @@ pub proof fn only_a_removal_that_saw_it_ends_a_pick(network: Network, id: Device
     } else {
       none
     }
+}
+
+// A pick that nobody has removed is on the device that made it, and on each that has heard of it.
+pub proof fn no_pick_is_lost(network: Network, pick: Tag, photo: Photo) {
+  require network.history.standing_photo(pick) == photo
+  claim network.devices.get(pick.device) is some(maker) and maker.ledger.picks.get(pick) == photo
+  claim every device in network.devices {
+    if device.ledger.seen.has(pick) { device.ledger.picks.get(pick) == photo }
+  }
+}
+
+// A device that has heard of everything holds just the picks that nobody has removed.
+pub proof fn catching_up_gives_the_right_picks(network: Network, id: DeviceId) {
+  require id < network.devices.size
+
+  spec ledger = network.devices[id].ledger
+  claim if network.history.is_all_seen(ledger.seen) {
+    every pick: Tag {
+      ledger.picks.get(pick) == network.history.standing_photo(pick)
+    }
+  }
 }
 
 pub proof fn devices_that_have_caught_up_agree(network: Network, a: DeviceId, b: DeviceId) {

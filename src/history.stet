@@ -31,6 +31,12 @@ pub spec fn History.is_removed(self, seen: Version, pick: Tag) -> Bool {
   any removal: Tag { seen.has(removal) and @removes(removal, pick) }
 }
 
+pub spec fn History.is_all_seen(self, seen: Version) -> Bool {
+  every tag: Tag {
+    if @has(tag) { seen.has(tag) }
+  }
+}
+
 // The photo of a pick that was made, unless anyone at all has removed that pick.
 pub spec fn History.standing_photo(self, pick: Tag) -> Photo? {
   if any removal: Tag { @removes(removal, pick) } { none } else { @picks.get(pick) }

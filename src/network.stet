@@ -244,7 +244,9 @@ pub fn Network.settle(edit self) {
     }
   }
 
-  claim if (old self).is_all_reachable() { @has_no_tombstones() }
+  claim if (old self).is_all_reachable() {
+    @has_no_tombstones() and every device in @devices { @history.is_all_seen(device.ledger.seen) }
+  }
 
   hub = @statuses.find_where(status => status.is_reachable()) else return
 

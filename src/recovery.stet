@@ -1,7 +1,7 @@
 // Proves that tombstones go even if some devices never meet, and only single messages get through.
 // The program doesn't call this module.
 import ./network { Network, has_spread, two_rounds_clear_the_tombstones }
-import ./version { DeviceId, Tag }
+import ./version { DeviceId }
 
 // Messages pass along a route that takes in every device, and back again, twice. A route may visit
 // a device more than once, so there is one whenever the devices can all reach each other somehow.
@@ -11,9 +11,7 @@ pub fn any_route_clears_the_tombstones(edit network: Network, route: [DeviceId])
   claim identical(network.history, (old network).history)
 
   // Every device has also seen every pick and removal.
-  claim every device in network.devices {
-    every tag: Tag { device.ledger.seen.has(tag) == network.history.has(tag) }
-  }
+  claim every device in network.devices { network.history.is_all_seen(device.ledger.seen) }
 
   spec start = network
   there_and_back(edit network, route)
