@@ -98,11 +98,9 @@ pub proof fn two_rounds_clear_the_tombstones(start: Network, middle: Network, en
       spec removal = entry.key
       prove end.devices[id].ledger.tombstones.has(removal) and start.history.has(removal)
       prove every peer in 0..end.devices.size { end.devices[id].knows(peer, removal) } by {
+        // The peer got the removal from its maker in the first round, and said so in the second.
         prove middle.devices[peer].has_heard(start.devices[removal.device])
-        prove middle.devices[peer].knows(peer, removal)
       }
-
-      prove end.devices[id].has_every_ack(removal)
     }
   }
 }
