@@ -11,7 +11,9 @@ A pick beats a simultaneous removal, and a removed choice never comes back.
     tmp/main script --seed 7 --loss 40 | tmp/main play    # the same run, step by step
 
 `tmp/main simulate --help` lists the options. A made-up run ends with every device coming back and
-catching up, and only then do the last delayed messages arrive.
+catching up, and only then do the last delayed messages arrive. `simulate` then checks that every
+device holds just the picks that nobody removed, and no tombstones. If not, the run hasn't converged,
+and it names each pick that a device lacks or shouldn't have.
 
 A script has one step on each line. Names are single words, and a word that begins with `#` starts a
 comment. With no file, `play` reads standard input, so you can type the steps.
@@ -55,22 +57,38 @@ Memory grows with the cube of the number of devices, and 500 take over 1 GB.
 ## What's proved
 
 These hold for any number of devices, after any run of picks, removals, outages, crashes, and lost,
-late or repeated messages. They're in src/network.stet and src/guarantees.stet.
+late or repeated messages. They're in src/network.stet and src/guarantees.stet, unless another file
+is named.
 
 - No tag is used twice.
+- Only a `pick` step makes a pick, and only an `unpick` step makes a removal. No crash, outage or
+  message does. On a running device both always take effect, and an `unpick` makes a removal just when
+  the photo is a favorite there. For a script's steps, see `Step.run` in src/script.stet.
 - A device holds exactly the picks that it has heard of, less those that it has heard were removed.
   A removal applies only to the picks of that photo that its device held, so a simultaneous pick wins.
+  A pick that nobody has removed is always on the device that made it.
+- A device hears nothing while it's offline or crashed, and a crash leaves its disk as it was.
 - Once a device has heard that a pick was removed, no step brings that pick back on that device.
+  Nor does a tombstone come back once it has been thrown away.
 - Devices that have seen the same changes hold the same picks. After `sync` or `settle`, the devices
   that took part have seen the same changes.
-- No device throws a tombstone away until every device has seen that removal. A device that receives
-  a message keeps no tombstone for which it then has every acknowledgment.
+- No device throws a tombstone away until every device has seen that removal, and none keeps one for
+  which it has every acknowledgment.
+- If every device is running and online, `settle` leaves each with just the picks that nobody has
+  removed, and no tombstones. So do single messages along any route that takes in every device, there
+  and back twice with nothing else in between, even if some devices never meet (src/recovery.stet).
+- `simulate` only finds that a run has converged if it ended with just those picks and no tombstones
+  on every device, and otherwise it exits with 1 (src/simulation.stet and src/main.stet).
+
+The proofs cover steps that return. That device numbers are in range, and that counts don't overflow,
+is checked at run time. That a save is all or nothing, and that no disk is lost, is assumed.
 
 ## What's only tested
 
-- That every tombstone is gone in the end, once the devices can all reach each other, even through
-  others. Tests also compare the devices with a plain model that never forgets anything.
-- Reading scripts and running their steps, making them up, and all that is printed.
-
-The proofs cover steps that return. That device numbers are in range, and that counts don't overflow,
-is checked at run time.
+- Just when a tombstone goes, if messages travel in some other order or faults keep happening. Tests
+  compare one to six devices with a plain model that never forgets a change, and expect exactly its
+  picks and tombstones after every step.
+- That a made-up run has the delays and the rates of faults that its options ask for, and that its
+  last messages arrive after every tombstone is gone. That it converges is checked on every run of
+  `simulate`, but only at the end, and that check trusts each device's counts of what it has seen.
+- Reading scripts, that each of their other steps calls the right rule, and all that is printed.
