@@ -67,7 +67,7 @@ is named.
 - A device holds exactly the picks that it has heard of, less those that it has heard were removed.
   A removal applies only to the picks of that photo that its device held, so a simultaneous pick wins.
   A pick that nobody has removed is always on the device that made it.
-- A device hears nothing while it's offline or crashed, and a crash leaves its disk as it was.
+- A device hears of no change while it's offline or crashed, and a crash leaves its disk as it was.
 - Once a device has heard that a pick was removed, no step brings that pick back on that device.
   Nor does a tombstone come back once it has been thrown away.
 - Devices that have seen the same changes hold the same picks. After `sync` or `settle`, the devices
