@@ -122,3 +122,19 @@ test "settling leaves out a device that is away, and tombstones wait for it" {
     expect device.favorites() == ["cake"] and device.ledger.tombstones.is_empty()
   }
 }
+
+test "a tombstone goes even if the studio crashes between its clients' visits" {
+  studio = 0
+  var network = Network.new(3)
+  _ = network.pick(studio, "veil")
+  _ = network.unpick(studio, "veil")
+
+  // The first client comes again, to hear that the second has acknowledged it.
+  for client in [1, 2, 1] {
+    network.sync(studio, client)
+    network.crash(studio)
+    network.restart(studio)
+  }
+
+  expect network.devices.map(device => device.ledger.tombstones.size) == [0, 0, 0]
+}
