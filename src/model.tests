@@ -137,10 +137,6 @@ fn run_both(edit model: Model, edit network: Network, event: Event) {
     }
     :crash(id) => {
       model.crashed.add(id)
-      for peer in 0..model.size {
-        if peer != id { model.views[id][peer].clear() }
-      }
-
       network.crash(id)
     }
     :restart(id) => {

@@ -54,8 +54,9 @@ pub type Network {
     }
   }
 
-  // Only a crash loses an acknowledgment.
-  claim every method except [crash] {
+  // No step loses an acknowledgment, so faults can delay the end of a tombstone, but never make it
+  // wait for the same device twice.
+  claim every method {
     every id in 0..@devices.size { @devices[id].has_heard((old @devices)[id]) }
   }
 
