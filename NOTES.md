@@ -13,7 +13,7 @@
    up after its tombstone is gone.
 4. **Devices that have caught up show the same favorites.**
 5. **A tombstone is kept until every enrolled device has acknowledged it,** however long one stays
-   away. Then it is thrown away.
+   away. Then it is thrown away, however often the devices have crashed meanwhile.
 
 ## Other rules
 - Picking a photo that is already a favorite is a new pick, and beats a simultaneous removal.

@@ -26,7 +26,7 @@ comment. With no file, `play` reads standard input, so you can type the steps.
 | `deliver N`, `lose N` | The message arrives, or never does. It's also lost if it finds its recipient offline or crashed. |
 | `repeat N` | A copy arrives, and the message stays in flight. |
 | `offline DEVICE`, `online DEVICE` | The device leaves the network, or comes back. |
-| `crash DEVICE`, `restart DEVICE` | The device stops and loses its memory, or starts again from its disk. |
+| `crash DEVICE`, `restart DEVICE` | The device stops, so nobody can pick on it, or starts again from its disk. |
 | `sync A B` | Two devices catch up with each other, with no faults. |
 | `settle` | So do all the devices that are running and online. |
 | `show` | Prints the favorites, the tombstones and the messages in flight. |
@@ -47,9 +47,8 @@ The rules are in src/device.stet, which knows nothing of the simulation.
 - Those counts are also the acknowledgments. Every message has its sender's, and passes on all that
   the sender has heard from others, so clients who only ever meet the studio still lose their
   tombstones. A message leaves out the picks and tombstones that its recipient has acknowledged.
-- Picks, tombstones and a device's own counts are on its disk. The others' acknowledgments are only
-  in memory, and are learned again after a crash. The simulation assumes that a save is all or
-  nothing, and that a disk is never lost or rolled back.
+- Picks, tombstones and acknowledgments are all on a device's disk, so a crash loses none of them.
+  The simulation assumes that a save is all or nothing, and that a disk is never lost or rolled back.
 
 It's made for tens of devices. 30 devices and 5,000 photos take about 30 seconds for a million ticks.
 Memory grows with the cube of the number of devices, and 500 take over 1 GB.
@@ -73,7 +72,7 @@ is named.
 - Devices that have seen the same changes hold the same picks. After `sync` or `settle`, the devices
   that took part have seen the same changes.
 - No device throws a tombstone away until every device has seen that removal, and none keeps one for
-  which it has every acknowledgment.
+  which it has every acknowledgment. No step, not even a crash, loses an acknowledgment that it has.
 - If every device is running and online, `settle` leaves each with just the picks that nobody has
   removed, and no tombstones. So do single messages along any route that takes in every device, there
   and back twice with nothing else in between, even if some devices never meet (src/recovery.stet).

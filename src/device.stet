@@ -31,14 +31,13 @@ pub data Message {
   acks: List<Version>,
 }
 
+// All of this is on disk. A change is saved whole before the device shows it or sends anything, so
+// a crash can't take back a tag, or an acknowledgment that the device gave or got.
 pub type Device {
   pub readonly id: DeviceId,
-
-  // This is on disk. A change to it is saved whole before the device shows it or sends anything, so
-  // a crash can't take back a tag or an acknowledgment.
   pub readonly ledger: Ledger,
 
-  // For each enrolled device, the changes that it's known to have seen. This is only in memory.
+  // For each enrolled device, the changes that it's known to have seen.
   pub readonly acks: List<Version>,
 }
 
@@ -190,17 +189,6 @@ pub fn Device.receive(edit self, message: Message) {
 // The picks in a message that this device knows to have been removed, and so ignores.
 pub fn Device.stale_picks(self, message: Message) -> Map<Tag, Photo> {
   message.news.picks.filter((tag, _) => @ledger.seen.has(tag) and not @ledger.picks.has(tag))
-}
-
-// Without its acknowledgments, a device sends more and keeps tombstones longer, until it hears from
-// the others again.
-pub fn Device.lose_memory(edit self) {
-  claim @id == old @id and identical(@ledger, old @ledger) and @acks.size == old @acks.size
-  claim every acked in @acks {
-    every tag: Tag { not acked.has(tag) }
-  }
-
-  @acks = List.filled(@acks.size, Version.new())
 }
 
 // Whether this device still lacks that peer's acknowledgment of a change.

@@ -272,12 +272,10 @@ pub fn Network.crash(edit self, id: DeviceId) {
   claim @statuses
     == (old @statuses).with_item_at(id, Status { ..(old @statuses)[id], is_running: false })
 
-  // What's on disk survives.
-  claim identical(@devices[id].ledger, (old @devices)[id].ledger)
-  claim only_changes(id, old @devices, @devices)
+  // All that a device knows is on its disk, which survives.
+  claim identical(@devices, old @devices)
 
   @statuses[id].is_running = false
-  @devices[id].lose_memory()
 }
 
 pub fn Network.restart(edit self, id: DeviceId) {

@@ -58,7 +58,7 @@ test "putting a device in the state that it's in changes nothing" {
   expect network.devices == before.devices and network.statuses == before.statuses
 }
 
-test "a crash loses acknowledgments, so a tombstone waits for them again" {
+test "an acknowledgment that came before a crash still counts after it" {
   var network = Network.new(3)
   _ = network.pick(0, "veil")
   _ = network.unpick(0, "veil")
@@ -67,10 +67,9 @@ test "a crash loses acknowledgments, so a tombstone waits for them again" {
   network.send_now(1, 0)
   network.crash(0)
   network.restart(0)
-  network.send_now(2, 0)
   expect network.devices[0].ledger.tombstones.size == 1
 
-  network.send_now(1, 0)
+  network.send_now(2, 0)
   expect network.devices[0].ledger.tombstones.is_empty()
 }
 

@@ -6,11 +6,13 @@ test "the state shows who is away, and whom each tombstone waits for" {
   _ = network.unpick(1, "rings")
   _ = network.send(1, 2)
   network.sync(0, 1)
+  _ = network.unpick(0, "cake")
   network.crash(0)
   network.set_online(2, false)
   expect describe_network(network, roster()) == [
-    "studio (crashed): cake, veil",
-    "  tombstone ann:4 for rings waits for ann, ben",
+    "studio (crashed): veil",
+    "  tombstone ann:4 for rings waits for ben",
+    "  tombstone studio:1 for cake waits for ann, ben",
     "ann: cake, veil",
     "  tombstone ann:4 for rings waits for ben",
     "ben (offline): no favorites",
