@@ -75,3 +75,9 @@ test "while every message is lost, no tombstone goes" {
   expect simulation.tally.most_tombstones * 2 >= simulation.tally.removals > 0
   expect simulation.has_converged()
 }
+
+test "a message that arrived once is neither lost nor repeated, whatever became of its copy" {
+  var simulation = Simulation { plan: Plan { devices: 2 }, network: Network.new(2) }
+  for step in [Step.send(0, 1), :repeat(1), :lose(1)] { simulation.take_step(step) }
+  expect simulation.summary()[1] == "messages:    1 sent, 0 lost, 0 repeated"
+}
