@@ -67,8 +67,10 @@ test "a simulation sums up the script that has the same options" with scenarios 
     options = "--seed 5 --ticks 600 --crashes 5"
     story = run_command("play", input: run_command("script {options}").stdout).stdout
     told = story.lines()
-    lost = told.count(line => line.starts_with("message") and line.contains(" is lost"))
-    repeated = told.count(line => line.starts_with("a copy") and line.contains(" reaches "))
+    arrivals = told.filter(line => line.contains(" reaches "))
+    arrived = Set.of(arrivals.map(line => "{line.trim_prefix("a copy of ")}"))
+    lost = story.count(" sends ") - arrived.size
+    repeated = arrivals.size - arrived.size
     favorites = told[told.size - 1].trim_prefix("  client3: ").split_text(", ").list()
 
     result = run_command("simulate {options}")

@@ -70,6 +70,28 @@ test "every made-up run converges" (plan: Plan, devices: FewDevices, ticks: FewT
   expect Simulation.run(Plan { ..plan, devices, ticks }).has_converged()
 }
 
+test "the summary's counts of messages are what their recipients saw" (
+  plan: Plan,
+  devices: FewDevices,
+  ticks: FewTicks,
+) {
+  short = Plan { ..plan, devices, ticks }
+  var network = Network.new(devices), arrivals = List<Int>()
+  short.for_each_step(step => {
+    if step is :send(_, _) { arrivals.push(0) }
+    if step is :deliver(id) | :repeat(id) {
+      if network.statuses[network.in_flight[id].to].is_reachable() { arrivals[id - 1] += 1 }
+    }
+
+    _ = step.run(edit network)
+  })
+
+  lost = arrivals.count(times => times == 0)
+  repeated = arrivals.sum(times => max(times - 1, 0))
+  expect Simulation.run(short).summary()[1]
+    == "messages:    {arrivals.size} sent, {lost} lost, {repeated} repeated"
+}
+
 test "while every message is lost, no tombstone goes" {
   simulation = Simulation.run(Plan { devices: 2, photos: 1, loss: 100 })
   expect simulation.tally.most_tombstones * 2 >= simulation.tally.removals > 0
