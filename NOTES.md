@@ -21,4 +21,6 @@
 - A device that crashes while it's offline is still offline when it restarts.
 - Taking a device offline or online, or crashing or restarting it, is allowed when it's in that
   state already, and changes nothing.
+- `simulate` counts a message as lost if it never arrived, even because its recipient was away, and
+  counts each arrival after a message's first as a repeat.
 - `play` stops at a script's first mistake, after it has told the steps before it.

@@ -1,7 +1,7 @@
 // Runs a made-up script without telling each step, and sums it up.
 import ./chaos { Plan }
 import ./device { Photo }
-import ./network { Network }
+import ./network { MessageId, Network }
 import ./report { describe_network, tag_name }
 import ./script { Step }
 import ./version { Tag }
@@ -20,12 +20,23 @@ pub type Simulation {
 data Tally {
   picks: Int = 0,
   removals: Int = 0,
-  lost: Int = 0,
-  repeated: Int = 0,
+  lost: Int = 0,      // messages that never arrived
+  repeated: Int = 0,  // arrivals after a message's first
   crashes: Int = 0,
   outages: Int = 0,
   stale_picks: Int = 0,
   most_tombstones: Int = 0,
+
+  // The messages in flight of which a copy has arrived.
+  arrived: Set<MessageId> = Set(),
+}
+
+fn Tally.count_arrival(edit self, id: MessageId) {
+  if not @arrived.add(id) { @repeated += 1 }
+}
+
+fn Tally.count_end_of_flight(edit self, id: MessageId) {
+  if not @arrived.swap_remove(id) { @lost += 1 }
 }
 
 pub fn Simulation.run(plan: Plan) -> Simulation {
@@ -50,10 +61,8 @@ fn Simulation.take_step(edit self, step: Step) {
       seen = @network.devices[id].ledger.seen
       @standing.retain((pick, picked) => not (picked == photo and seen.has(pick)))
     }
-    (:lose(_), _) | (:deliver(_), :no_effect) => @tally.lost += 1
-    (:deliver(_), :done) => @tally.stale_picks += stale_picks
-    (:repeat(_), :done) => {
-      @tally.repeated += 1
+    (:deliver(id) | :repeat(id), :done) => {
+      @tally.count_arrival(id)
       @tally.stale_picks += stale_picks
     }
     (:crash(_), _) => @tally.crashes += 1
@@ -61,6 +70,7 @@ fn Simulation.take_step(edit self, step: Step) {
     else => {}
   }
 
+  if step is :deliver(id) | :lose(id) { @tally.count_end_of_flight(id) }
   for device in @network.devices {
     @tally.most_tombstones = max(@tally.most_tombstones, device.ledger.tombstones.size)
   }
