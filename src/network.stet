@@ -47,10 +47,11 @@ pub type Network {
   claim every method except [pick, unpick] { identical(@history, old @history) }
 
   // A device that is away hears nothing, so its removals can't touch what was picked meanwhile.
+  // This doesn't call `is_reachable`, which the code does, so that a slip there can't change both.
   claim every pub method except [pick, unpick] {
     every id in 0..@devices.size {
-      (old @statuses)[id].is_reachable()
-        or identical(@devices[id].ledger, (old @devices)[id].ledger)
+      ((old @statuses)[id].is_online and (old @statuses)[id].is_running)
+        or identical(@devices[id], (old @devices)[id])
     }
   }
 
@@ -226,6 +227,17 @@ pub fn Network.sync(edit self, a: DeviceId, b: DeviceId) {
   claim succeeds == (a != b and @statuses[a].is_reachable() and @statuses[b].is_reachable())
   claim if fails { identical(self, old self) }
   claim if succeeds { have_seen_the_same(@devices[a], @devices[b]) }
+
+  // The two hear just what either had seen, and nobody else hears anything.
+  spec before = old @devices
+  claim if succeeds {
+    every tag: Tag {
+      @devices[a].ledger.seen.has(tag)
+        == (before[a].ledger.seen.has(tag) or before[b].ledger.seen.has(tag))
+    }
+  }
+
+  claim every id in 0..@devices.size { id == a or id == b or identical(@devices[id], before[id]) }
 
   if a == b { fail Refusal.to_itself }
   @check_reachable(a)
