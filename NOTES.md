@@ -3,7 +3,17 @@
 ## Open questions
 - SPEC.md doesn't say what to do about a device that is lost for good. It says that a tombstone
   waits for every enrolled device "however long one stays away", so there is no way to retire one,
-  and the others keep their tombstones from then on.
+  and the others keep their tombstones from then on. Each removal is then slower than the last, and
+  20,000 take about 15 seconds. Should someone be able to retire a device?
+- Can a device be wiped, or restored from a backup? SPEC.md only has crashes, so no step does that.
+  The rules wouldn't survive it: the device would use a tag again, and the others would ignore that
+  pick and never resend what it had acknowledged. They'd disagree for good, with no warning. It would
+  have to enroll as a new device, which needs late enrollment and a way to retire the old one.
+- Are two spellings of a name the same photo? Names are compared byte for byte, so `Veil` isn't
+  `veil`, and an `é` that is one character isn't an `e` with an accent added. They're also printed as
+  they are, so control characters in someone else's script reach the terminal.
+- Should the number of devices have a limit? SPEC.md gives none, so a run with thousands is accepted,
+  though it needs more memory than most machines have (README.md has figures).
 
 ## Rules that must always hold
 1. **No two picks share a tag,** whichever devices made them, and however often those crashed.

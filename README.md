@@ -50,8 +50,9 @@ The rules are in src/device.stet, which knows nothing of the simulation.
 - Picks, tombstones and acknowledgments are all on a device's disk, so a crash loses none of them.
   The simulation assumes that a save is all or nothing, and that a disk is never lost or rolled back.
 
-It's made for tens of devices. 30 devices and 5,000 photos take about 30 seconds for a million ticks.
-Memory grows with the cube of the number of devices, and 500 take over 1 GB.
+It's made for tens of devices. With 30 devices and 5,000 photos, `simulate` takes up to a minute for a
+million ticks, and `play` takes about seven times as long to tell them. Memory grows with the cube of
+the number of devices: 500 take over 1 GB, and 800 over 5 GB.
 
 ## What's proved
 
@@ -70,9 +71,10 @@ is named.
 - Once a device has heard that a pick was removed, no step brings that pick back on that device.
   Nor does a tombstone come back once it has been thrown away.
 - Devices that have seen the same changes hold the same picks. After `sync` or `settle`, the devices
-  that took part have seen the same changes.
+  that took part have seen the same changes. A `sync` passes on only what its two devices had seen,
+  and to no other device.
 - No device throws a tombstone away until every device has seen that removal, and none keeps one for
-  which it has every acknowledgment. No step, not even a crash, loses an acknowledgment that it has.
+  which it has every acknowledgment. No device loses an acknowledgment, even in a crash.
 - If every device is running and online, `settle` leaves each with just the picks that nobody has
   removed, and no tombstones. So do single messages along any route that takes in every device, there
   and back twice with nothing else in between, even if some devices never meet (src/recovery.stet).
