@@ -1,29 +1,25 @@
 # Notes
 
 ## Open questions
-- SPEC.md doesn't say what to do about a device that is lost for good. It says that a tombstone
-  waits for every enrolled device "however long one stays away", so there is no way to retire one,
-  and the others keep their tombstones from then on. Each removal is then slower than the last, and
-  20,000 take about 15 seconds. Should someone be able to retire a device?
-- Can a device be wiped, or restored from a backup? SPEC.md only has crashes, so no step does that.
-  The rules wouldn't survive it: the device would use a tag again, and the others would ignore that
-  pick and never resend what it had acknowledged. They'd disagree for good, with no warning. It would
-  have to enroll as a new device, which needs late enrollment and a way to retire the old one.
-- Are two spellings of a name the same photo? Names are compared byte for byte, so `Veil` isn't
-  `veil`, and an `é` that is one character isn't an `e` with an accent added. They're also printed as
-  they are, so control characters in someone else's script reach the terminal.
-- Should the number of devices have a limit? SPEC.md gives none, so a run with thousands is accepted,
-  though it needs more memory than most machines have (README.md has figures).
+None.
 
 ## Rules that must always hold
+A device is *enrolled* from the `devices` line or its `enroll` step, until its `retire` step.
+
 1. **No two picks share a tag,** whichever devices made them, and however often those crashed.
 2. **Unpicking removes only what I had seen.** If someone picks a photo while I remove it, their
-   pick wins. A pick is never lost in any other way.
+   pick wins. A pick that counts is never lost in any other way.
 3. **What was removed stays removed,** unless someone picks it again, even if an old message turns
-   up after its tombstone is gone.
-4. **Devices that have caught up show the same favorites.**
-5. **A tombstone is kept until every enrolled device has acknowledged it,** however long one stays
-   away. Then it is thrown away, however often the devices have crashed meanwhile.
+   up after its tombstone is gone. Neither a newcomer nor a retired device brings it back.
+4. **Enrolled devices that have caught up show the same favorites.**
+5. **A tombstone is kept until every enrolled device has seen its removal,** however long one stays
+   away, and even if it's a newcomer that others haven't heard of. A device throws it away once it
+   has the acknowledgments of all that it has heard are enrolled and hasn't heard are retired,
+   however often the devices have crashed meanwhile.
+6. **Once a device has heard of a retirement, no message that the retired device sent can change
+   it,** even one that was sent before the retirement.
+7. **A retired device's pick or removal counts, everywhere, just if it has reached a device that is
+   still enrolled.** An enrolled device's always counts.
 
 ## Other rules
 - Picking a photo that is already a favorite is a new pick, and beats a simultaneous removal.
@@ -31,6 +27,11 @@
 - A device that crashes while it's offline is still offline when it restarts.
 - Taking a device offline or online, or crashing or restarting it, is allowed when it's in that
   state already, and changes nothing.
-- `simulate` counts a message as lost if it never arrived, even because its recipient was away, and
-  counts each arrival after a message's first as a repeat.
+- `simulate` counts a message as lost if it never arrived, even because its recipient was away or
+  refused it, and counts each arrival after a message's first as a repeat.
+- `simulate`'s counts of changes, messages, faults and tombstones take in the retired devices too.
+  Its last line, "All devices agree", is about the enrolled ones.
+- A made-up run spaces its enrollments evenly, and its retirements too. If the studio is away when
+  one is due, it comes back for it. A retirement waits while there is no client to retire.
+- Newcomers in a made-up run carry on the numbering: `client4`, `client5` and so on.
 - `play` stops at a script's first mistake, after it has told the steps before it.
