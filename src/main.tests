@@ -87,3 +87,17 @@ test "a simulation sums up the script that has the same options" with scenarios 
     expect summary[6..].map(line => line.trim()) == favorites
   })
 }
+
+// People keep seeds to repeat a run, so a new option mustn't change what an old command line gives.
+test "a seed gives the run that it always has" with scenarios {
+  with_tool(() => {
+    expect run_command("simulate --seed 7").stdout.lines()[..6] == [
+      "changes:     388 picked, 220 removed",
+      "messages:    1319 sent, 601 lost, 43 repeated",
+      "devices:     22 crashed, 52 went offline",
+      "stale picks: 400 ignored",
+      "tombstones:  at most 31 on one device",
+      "All devices agree on 9 favorites, and no tombstones are left.",
+    ]
+  })
+}
