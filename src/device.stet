@@ -1,5 +1,5 @@
 // The sync rules that each device follows. Nothing here knows about the simulated network.
-import ./version { DeviceId, Tag, Version }
+import ./version { DeviceId, Tag, Version, studio_id }
 
 pub type Photo = Text
 
@@ -27,7 +27,8 @@ pub data Message {
   // `seen` is whole, and is the sender's own acknowledgment.
   news: Ledger,
 
-  // Acknowledgments are passed on, so two devices needn't ever meet to get each other's.
+  // Acknowledgments are passed on, so two devices needn't ever meet to get each other's. There is
+  // one for each device that the sender has heard of, so this is also the news of enrollments.
   acks: List<Version>,
 }
 
@@ -37,8 +38,13 @@ pub type Device {
   pub readonly id: DeviceId,
   pub readonly ledger: Ledger,
 
-  // For each enrolled device, the changes that it's known to have seen.
+  // For each device that this one has heard of, the changes that it's known to have seen. The
+  // studio gives out ids in order, so those devices are always the first so many.
   pub readonly acks: List<Version>,
+}
+
+pub fn Ledger.new() -> Ledger {
+  Ledger { seen: Version.new(), picks: Map(), tombstones: Map() }
 }
 
 pub fn Device.new(id: DeviceId, device_count: Size) -> Device {
@@ -50,8 +56,7 @@ pub fn Device.new(id: DeviceId, device_count: Size) -> Device {
     every tag: Tag { not acked.has(tag) }
   }
 
-  ledger = Ledger { seen: Version.new(), picks: Map(), tombstones: Map() }
-  Device { id, ledger, acks: List.filled(device_count, Version.new()) }
+  Device { id, ledger: Ledger.new(), acks: List.filled(device_count, Version.new()) }
 }
 
 // In order of name.
@@ -127,24 +132,44 @@ pub fn Device.unpick(edit self, photo: Str) -> Tag? {
   removal
 }
 
+// Returns the newcomer, which is a copy of the studio. So whatever the studio acknowledged before
+// it had heard of a newcomer, the newcomer has seen too, and nobody needs to hear of it in time.
+pub fn Device.enroll(edit self) -> Device {
+  require @id == studio_id and studio_id < @acks.size
+  claim @id == old @id and identical(@ledger, old @ledger)
+  claim result.id == old @acks.size and @acks.size == result.id + 1
+  claim identical(result.ledger, @ledger) and identical(result.acks, @acks)
+  claim every peer in 0..@acks.size {
+    identical(
+      @acks[peer],
+      if peer == studio_id or peer == result.id { @ledger.seen } else { (old @acks)[peer] },
+    )
+  }
+
+  id = @acks.size
+  @acks[studio_id] = @ledger.seen
+  @acks.push(@ledger.seen)
+  Device { ..self, id }
+}
+
+// The peer may be a newcomer that this device hasn't heard of, which then gets everything.
 pub fn Device.message_for(self, peer: DeviceId) -> Message {
-  require peer < @acks.size
   claim result.from == @id and result.to == peer
   claim identical(result.news.seen, @ledger.seen) and identical(result.acks, @acks)
   claim every tag: Tag {
-    result.news.picks.get(tag) == if @acks[peer].has(tag) { none } else { @ledger.picks.get(tag) }
+    result.news.picks.get(tag) == if @has_ack(peer, tag) { none } else { @ledger.picks.get(tag) }
   }
 
   claim every tag: Tag {
-    result.news.tombstones.has(tag) == (@ledger.tombstones.has(tag) and not @acks[peer].has(tag))
+    result.news.tombstones.has(tag) == (@ledger.tombstones.has(tag) and not @has_ack(peer, tag))
   }
 
   claim every removal: Tag, pick: Tag {
     result.news.buries(removal, pick)
-      == (@ledger.buries(removal, pick) and not @acks[peer].has(removal))
+      == (@ledger.buries(removal, pick) and not @has_ack(peer, removal))
   }
 
-  acked = @acks[peer]
+  acked = @acks.get(peer) else Version.new()
   news = Ledger {
     seen: @ledger.seen,
     picks: @ledger.picks.filter((tag, _) => not acked.has(tag)),
@@ -156,7 +181,7 @@ pub fn Device.message_for(self, peer: DeviceId) -> Message {
 
 pub fn Device.receive(edit self, message: Message) {
   // A message leaves out what its recipient has, so any other device would get gaps from it.
-  require message.to == @id and message.acks.size == @acks.size
+  require message.to == @id and message.from < message.acks.size
   spec before = old @ledger
   spec news = message.news
   claim @ledger.has_merged_picks(before, news)
@@ -170,17 +195,18 @@ pub fn Device.receive(edit self, message: Message) {
 
   claim @ledger.has_tombstones_from(before, news)
 
-  claim @id == old @id and @acks.size == old @acks.size
+  claim @id == old @id and @acks.size == max(old @acks.size, message.acks.size)
   claim every peer in 0..@acks.size {
     every tag: Tag {
       @acks[peer].has(tag)
-        == ((old @acks)[peer].has(tag)
-          or message.acks[peer].has(tag)
+        == ((old self).has_ack(peer, tag)
+          or (peer < message.acks.size and message.acks[peer].has(tag))
           or (peer == message.from and news.seen.has(tag)))
     }
   }
 
   @ledger.merge(message.news)
+  @acks.grow_to(message.acks.size, Version.new())
   for peer, acked in message.acks { @acks[peer].add_all(acked) }
   @acks[message.from].add_all(message.news.seen)
   @discard_tombstones()
@@ -191,9 +217,11 @@ pub fn Device.stale_picks(self, message: Message) -> Map<Tag, Photo> {
   message.news.picks.filter((tag, _) => @ledger.seen.has(tag) and not @ledger.picks.has(tag))
 }
 
-// Whether this device still lacks that peer's acknowledgment of a change.
+pub fn Device.has_heard_of(self, peer: DeviceId) -> Bool { peer < @acks.size }
+
+// Whether this device still needs that peer's acknowledgment of a change.
 pub fn Device.is_waiting_for(self, peer: DeviceId, tag: Tag) -> Bool {
-  peer != @id and not @acks[peer].has(tag)
+  peer != @id and @has_heard_of(peer) and not @acks[peer].has(tag)
 }
 
 fn Device.is_waiting_for_anyone(self, tag: Tag) -> Bool {
@@ -322,21 +350,26 @@ fn Ledger.tags_of(self, photo: Str) -> Set<Tag> {
 
 // The rest of this file defines the terms that the claims above use.
 
-// Whether every other enrolled device is known to have seen that change.
+pub spec fn Device.has_ack(self, peer: Int, tag: Tag) -> Bool {
+  0 <= peer < @acks.size and @acks[peer].has(tag)
+}
+
+// Whether every other device that this one has heard of is known to have seen that change.
 pub spec fn Device.has_every_ack(self, tag: Tag) -> Bool {
   every peer in 0..@acks.size { peer == @id or @acks[peer].has(tag) }
 }
 
 // Whether this device can tell that a device, which may be itself, has seen that change.
 pub spec fn Device.knows(self, peer: Int, tag: Tag) -> Bool {
-  if peer == @id { @ledger.seen.has(tag) } else { 0 <= peer < @acks.size and @acks[peer].has(tag) }
+  if peer == @id { @ledger.seen.has(tag) } else { @has_ack(peer, tag) }
 }
 
-// This device has all the changes and acknowledgments that the other has.
+// This device has all the changes, acknowledgments and news that the other has.
 pub spec fn Device.has_heard(self, other: Device) -> Bool {
-  (every tag: Tag {
-    if other.ledger.seen.has(tag) { @ledger.seen.has(tag) }
-  })
+  @acks.size >= other.acks.size
+    and (every tag: Tag {
+      if other.ledger.seen.has(tag) { @ledger.seen.has(tag) }
+    })
     and every peer: DeviceId, tag: Tag {
       if other.knows(peer, tag) { @knows(peer, tag) }
     }

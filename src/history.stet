@@ -1,7 +1,7 @@
 // Only proofs use this module. It has a record of all that people have done, which no device holds,
 // and says when a device or a message is true to that record.
 import ./device { Device, Ledger, Message, Photo }
-import ./version { Tag, Version }
+import ./version { Tag, Version, studio_id }
 
 // Someone unpicked `photo`, on a device that held these picks.
 pub data Removal { photo: Photo, held: Map<Tag, Photo> }
@@ -91,10 +91,12 @@ pub spec fn have_seen_the_same(a: Device, b: Device) -> Bool {
   every tag: Tag { a.ledger.seen.has(tag) == b.ledger.seen.has(tag) }
 }
 
-// No device is believed to have seen a change that it hasn't.
+// No device is believed to have seen a change that it hasn't. The studio's acknowledgment also
+// stands for each newcomer that these leave out.
 pub spec fn are_true(acks: [Version], devices: [Device]) -> Bool {
-  acks.size == devices.size
-    and every id in 0..devices.size { is_within(acks[id], devices[id].ledger.seen) }
+  studio_id < acks.size <= devices.size
+    and (every id in 0..acks.size { is_within(acks[id], devices[id].ledger.seen) })
+    and every id in acks.size..devices.size { is_within(acks[studio_id], devices[id].ledger.seen) }
 }
 
 pub spec fn History.fits_device(self, device: Device, devices: [Device]) -> Bool {
@@ -104,12 +106,14 @@ pub spec fn History.fits_device(self, device: Device, devices: [Device]) -> Bool
       peer == device.id or @keeps_tombstones(device.ledger, devices[peer].ledger.seen)
     })
     and are_true(device.acks, devices)
+    and device.id < device.acks.size
+    and (device.id != studio_id or device.acks.size == devices.size)
 }
 
 // A message may leave out only what its recipient has seen. That stays true however late it is,
 // because a device never forgets what it has seen.
 pub spec fn History.fits_message(self, message: Message, devices: [Device]) -> Bool {
-  message.from < devices.size
+  message.from < message.acks.size <= devices.size
     and message.to < devices.size
     and @backs(message.news)
     and (every pick: Tag {
@@ -118,6 +122,9 @@ pub spec fn History.fits_message(self, message: Message, devices: [Device]) -> B
     and @keeps_tombstones(message.news, devices[message.to].ledger.seen)
     and is_within(message.news.seen, devices[message.from].ledger.seen)
     and are_true(message.acks, devices)
+    and every id in message.acks.size..devices.size {
+      message.from != studio_id or is_within(message.news.seen, devices[id].ledger.seen)
+    }
 }
 
 // Each device remembers the tags that it gave out, which is why its next one is new.

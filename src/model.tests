@@ -4,15 +4,17 @@ import random
 import ./network { Network }
 import ./version { Tag }
 
-const most_devices = 6
+const most_devices = 8
 
 // An event that names a device beyond those enrolled counts round to the first again.
 type Id = Int where 0 <= it < most_devices
 type DeviceCount = Int where 1 <= it <= most_devices
+type FirstCount = DeviceCount where it <= 6
 type Shot = veil | cake
 
 // A message is chosen by its position among those in flight.
 type Event =
+  | enroll
   | pick(Id, Shot)
   | unpick(Id, Shot)
   | send(Id, Id)
@@ -27,8 +29,8 @@ type Event =
 // Changes are known by their positions in `Model.changes`.
 type Change = picked(Shot) | removed(Shot, seen: Set<Int>)
 
-// For each device, the changes that someone can tell it has seen.
-type View = List<Set<Int>>
+// What someone can tell: for each device, the changes that it has seen, and who has been enrolled.
+data View { seen: List<Set<Int>>, enrolled: Set<Id> }
 
 data Letter { id: Int, to: Id, view: View }
 
@@ -46,11 +48,22 @@ type Model {
 }
 
 fn Model.new(size: DeviceCount) -> Model {
-  nothing = List.filled(size, Set<Int>())
-  Model { size, views: List.filled(size, nothing), acknowledged: nothing }
+  nothing = List.filled(most_devices, Set<Int>())
+  everyone: List<Id> = List.filled_by(size, id => id)
+  view = View { seen: nothing, enrolled: Set.of(everyone) }
+  Model { size, views: List.filled(size, view), acknowledged: nothing }
 }
 
-fn Model.known(self, id: Id) -> read Set<Int> { @views[id][id] }
+fn Model.enroll(edit self) {
+  id = @size
+  @size += 1
+  @views[0].enrolled.add(id)
+  @views[0].seen[id] = @known(0)
+  @views.push(@views[0])
+  @acknowledged[id] = @acknowledged[0]
+}
+
+fn Model.known(self, id: Id) -> read Set<Int> { @views[id].seen[id] }
 
 fn Model.picks_of(self, id: Id, shot: Shot) -> List<Int> {
   @known(id).keys().filter(at => @changes[at] == :picked(shot) and not @is_removed(id, at, shot))
@@ -64,24 +77,26 @@ fn Model.is_away(self, id: Id) -> Bool { @offline.has(id) or @crashed.has(id) }
 
 fn Model.record(edit self, id: Id, take change: Change, tag: Tag) {
   expect not @tags.has(tag)
-  @views[id][id].add(@changes.size)
+  @views[id].seen[id].add(@changes.size)
   @changes.push(change)
   @tags.push(tag)
   @note_acknowledgments(id)
 }
 
 fn Model.hear(edit self, id: Id, view: View) {
-  for peer, seen in view {
-    @views[id][peer].add_all(seen)
-    @views[id][id].add_all(seen)
+  @views[id].enrolled.add_all(view.enrolled)
+  for peer, seen in view.seen {
+    @views[id].seen[peer].add_all(seen)
+    @views[id].seen[id].add_all(seen)
   }
 
   @note_acknowledgments(id)
 }
 
 fn Model.note_acknowledgments(edit self, id: Id) {
+  view = @views[id]
   for at in 0..@changes.size {
-    if @views[id].all(seen => seen.has(at)) { @acknowledged[id].add(at) }
+    if view.enrolled.all(peer => view.seen[peer].has(at)) { @acknowledged[id].add(at) }
   }
 }
 
@@ -106,12 +121,16 @@ fn Event.among(self, size: DeviceCount) -> Event {
     :crash(id) => :crash(id % size)
     :restart(id) => :restart(id % size)
     :sync(a, b) => :sync(a % size, b % size)
-    :arrive(_) | :lose(_) | :settle => self
+    :enroll | :arrive(_) | :lose(_) | :settle => self
   }
 }
 
 fn run_both(edit model: Model, edit network: Network, event: Event) {
   match event.among(model.size) {
+    :enroll => if model.size < most_devices and not model.is_away(0) {
+      model.enroll()
+      network.enroll()
+    }
     :pick(id, shot) => if not model.crashed.has(id) {
       model.record(id, :picked(shot), network.pick(id, shot.name))
     }
@@ -165,6 +184,10 @@ fn expect_alike(model: Model, network: Network, id: Id) {
 
   device = network.devices[id]
   expect device.ledger.picks == picks
+  for peer in 0..model.size {
+    expect device.has_heard_of(peer) == model.views[id].enrolled.has(peer)
+  }
+
   expect device.favorites() == Set.of(picks.values()).keys().sorted()
 
   for at in model.known(id) {
@@ -208,7 +231,7 @@ fn expect_recovery(edit model: Model, edit network: Network) {
   }
 }
 
-test "any events leave the devices as the model has them" (size: DeviceCount, events: List<Event>) {
+test "any events leave the devices as the model has them" (size: FirstCount, events: List<Event>) {
   var model = Model.new(size), network = Network.new(size)
   for event in events { run_both(edit model, edit network, event) }
   expect_recovery(edit model, edit network)
@@ -216,19 +239,20 @@ test "any events leave the devices as the model has them" (size: DeviceCount, ev
 
 // Generated lists are short, and their devices are mostly away. These runs are long and talkative
 // enough for tombstones to be thrown away while old messages are still in flight.
-test "so do long runs" (size: DeviceCount, seed: u32) {
+test "so do long runs" (size: FirstCount, seed: u32) {
   var rng = random.new(seed), model = Model.new(size), network = Network.new(size)
   for _ in 0..200 {
-    id = rng.below(size)
+    id = rng.below(model.size)
     shot = Shot.all[rng.below(Shot.all.size)]
-    event: Event = match rng.below(21) {
+    event: Event = match rng.below(22) {
       0..=1 => :pick(id, shot)
       2..=3 => :unpick(id, shot)
-      4..=8 => :send(id, rng.below(size))
+      4..=8 => :send(id, rng.below(model.size))
       9..=13 => :arrive(u8(rng.below(256)))
       14..=16 => :lose(u8(rng.below(256)))
       17 => :set_online(id, rng.chance(0.8))
-      18 => if rng.chance(0.2) { :settle } else { :sync(id, rng.below(size)) }
+      18 => if rng.chance(0.2) { :settle } else { :sync(id, rng.below(model.size)) }
+      19 => if rng.chance(0.2) { :enroll } else { :send(0, id) }
       else => if rng.chance(0.2) { :crash(id) } else { :restart(id) }
     }
 

@@ -1,10 +1,10 @@
-// The enrolled devices and the messages between them. The caller decides what happens next, so any
+// The devices and the messages between them. The caller decides what happens next, so any
 // message can be lost, repeated, or held back for as long as it likes.
 import ./device { Device, Message }
 import ./history {
   History, Removal, empty_history, have_seen_the_same, is_within, one_device_steps,
 }
-import ./version { DeviceId, Tag }
+import ./version { DeviceId, Tag, studio_id }
 
 // Messages are numbered from 1, in the order that they were sent.
 pub type MessageId = Size
@@ -26,7 +26,7 @@ pub type Network {
   // All that people have done. It takes no room, and no device can read it.
   pub readonly history: ProofOnly<History>,
 }
-  claim @statuses.size == @devices.size
+  claim studio_id < @devices.size and @statuses.size == @devices.size
   claim @history.fits(@devices)
   claim every _, message in @in_flight { @history.fits_message(message, @devices) }
 
@@ -49,7 +49,7 @@ pub type Network {
   // A device that is away hears nothing, so its removals can't touch what was picked meanwhile.
   // This doesn't call `is_reachable`, which the code does, so that a slip there can't change both.
   claim every pub method except [pick, unpick] {
-    every id in 0..@devices.size {
+    every id in 0..old @devices.size {
       ((old @statuses)[id].is_online and (old @statuses)[id].is_running)
         or identical(@devices[id], (old @devices)[id])
     }
@@ -58,13 +58,16 @@ pub type Network {
   // No step loses an acknowledgment, so faults can delay the end of a tombstone, but never make it
   // wait for the same device twice.
   claim every method {
-    every id in 0..@devices.size { @devices[id].has_heard((old @devices)[id]) }
+    every id in 0..old @devices.size { @devices[id].has_heard((old @devices)[id]) }
   }
 
-  claim every method except [set_online, crash, restart] { identical(@statuses, old @statuses) }
+  claim every method except [enroll] { @devices.size == old @devices.size }
+  claim every method except [enroll, set_online, crash, restart] {
+    identical(@statuses, old @statuses)
+  }
 
 spec fn nothing_returns(before: [Device], after: [Device]) -> Bool {
-  after.size == before.size and every id in 0..before.size {
+  after.size >= before.size and every id in 0..before.size {
     every tag: Tag {
       if before[id].ledger.seen.has(tag) {
         after[id].ledger.seen.has(tag)
@@ -113,6 +116,7 @@ spec fn only_changes(id: Int, before: [Device], after: [Device]) -> Bool {
 }
 
 pub fn Network.new(device_count: Size) -> Network {
+  require studio_id < device_count
   claim result.devices.size == device_count and identical(result.history, empty_history())
 
   Network {
@@ -122,6 +126,31 @@ pub fn Network.new(device_count: Size) -> Network {
     sent_count: 0,
     history: proof_only(empty_history()),
   }
+}
+
+// The newcomer gets the next id.
+pub fn Network.enroll(edit self) {
+  spec id = old @devices.size
+  claim succeeds == ((old @statuses)[studio_id].is_running and (old @statuses)[studio_id].is_online)
+  claim if fails { identical(self, old self) }
+  claim identical(@in_flight, old @in_flight)
+  claim every other in 0..id {
+    other == studio_id or identical(@devices[other], (old @devices)[other])
+  }
+
+  // It starts running and online, with all that the studio holds and has heard.
+  claim if succeeds {
+    @statuses == old @statuses + [Status { is_online: true, is_running: true }]
+      and identical(@devices[studio_id].ledger, (old @devices)[studio_id].ledger)
+      and identical(@devices[id].ledger, @devices[studio_id].ledger)
+      and @devices[id].has_heard(@devices[studio_id])
+      and @devices[studio_id].has_heard(@devices[id])
+  }
+
+  @check_reachable(studio_id)
+  newcomer = @devices[studio_id].enroll()
+  @devices.push(newcomer)
+  @statuses.push(Status {})
 }
 
 pub fn Network.pick(edit self, id: DeviceId, photo: Str) -> Tag {

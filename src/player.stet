@@ -1,13 +1,35 @@
 // Plays a script a line at a time, and says what each step did.
+import ./device { Device, Ledger }
 import ./network { Network, Refusal }
 import ./report { describe_changes, describe_network, tag_name }
 import ./script { Mistake, Outcome, Roster, Step, words_of }
-import ./version { DeviceId }
+import ./version { DeviceId, studio_id }
 
 // There's no stage until a line has enrolled the devices.
 pub type Player { stage: Stage? }
 
-type Stage { roster: Roster, network: Network }
+type Stage {
+  roster: Roster,
+  network: Network,
+
+  // In the order that they happened.
+  notices: List<Notice> = [],
+}
+
+// Something that the studio did, and that the others hear of later.
+type Notice = enrolled(DeviceId)
+
+fn Notice.has_reached(self, device: Device) -> Bool {
+  match self {
+    :enrolled(id) => device.has_heard_of(id)
+  }
+}
+
+fn Notice.describe(self, roster: Roster) -> Text {
+  match self {
+    :enrolled(id) => "{roster.name(id)} is enrolled"
+  }
+}
 
 pub fn Player.new() -> Player { Player { stage: none } }
 
@@ -29,6 +51,8 @@ pub fn Player.play(edit self, line: [u8]) -> List<Text> {
 fn Stage.play(edit self, step: Step) -> List<Text> {
   listeners = @listeners(step)
   before = listeners.map(id => copy @network.devices[id].ledger)
+  unheard =
+    listeners.map(id => @notices.filter(notice => not notice.has_reached(@network.devices[id])))
   ignored = @describe_stale_picks(step)
   outcome = step.run(edit @network)
 
@@ -38,10 +62,22 @@ fn Stage.play(edit self, step: Step) -> List<Text> {
     for line in describe_network(@network, @roster) { lines.push("  {line}") }
   }
 
+  if step is :enroll(name) {
+    id = @roster.size()
+    @roster.add(name)
+    @notices.push(:enrolled(id))
+    lines.append(describe_changes(name, Ledger.new(), @network.devices[id].ledger, @roster))
+  }
+
   lines.append(ignored)
   for at, id in listeners {
-    after = @network.devices[id].ledger
-    lines.append(describe_changes(@roster.name(id), before[at], after, @roster))
+    device = @network.devices[id]
+    name = @roster.name(id)
+    for notice in unheard[at] {
+      if notice.has_reached(device) { lines.push("  {name} hears that {notice.describe(@roster)}") }
+    }
+
+    lines.append(describe_changes(name, before[at], device.ledger, @roster))
   }
 
   lines
@@ -73,6 +109,7 @@ fn Stage.describe_stale_picks(self, step: Step) -> List<Text> {
 fn Stage.headline(self, step: Step, outcome: Outcome, listeners: [DeviceId]) -> Text {
   roster = @roster
   match step {
+    :enroll(name) => "{roster.name(studio_id)} enrolls {name}"
     :pick(id, photo) => "{roster.name(id)} picks {photo}{@as_tag(outcome)}"
     :unpick(id, photo) if outcome is :no_effect =>
       "{roster.name(id)} has no pick of {photo} to remove"

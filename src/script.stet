@@ -5,6 +5,7 @@ import ./network { MessageId, Network }
 import ./version { DeviceId, Tag }
 
 pub type Step =
+  | enroll(name: Text)
   | pick(DeviceId, Photo)
   | unpick(DeviceId, Photo)
   | send(from: DeviceId, to: DeviceId)
@@ -20,6 +21,7 @@ pub type Step =
   | show
 
 table Usage | operands: Str {
+  enroll    | " NAME"
   pick      | " DEVICE PHOTO"
   unpick    | " DEVICE PHOTO"
   send      | " FROM TO"
@@ -37,7 +39,7 @@ table Usage | operands: Str {
 
 pub data Mistake { message: Text }
 
-// The names of the enrolled devices. A name's position is its device's id.
+// The names of all the devices so far. A name's position is its device's id.
 pub type Roster { names: Set<Text> }
 
 // A comment starts at a word that begins with #.
@@ -59,6 +61,12 @@ pub fn Roster.parse(words: [Str]) -> Roster {
 
 pub fn Roster.of(names: [Text]) -> Roster { Roster { names: Set.of(names) } }
 
+pub fn Roster.add(edit self, name: Str) {
+  require not @names.has(name)
+
+  @names.add(name)
+}
+
 pub fn Roster.size(self) -> Size { @names.size }
 
 pub fn Roster.name(self, id: DeviceId) -> Str { @names.key_at(id) }
@@ -73,6 +81,10 @@ pub fn Step.parse(words: [Str], roster: Roster) -> Step {
   require words.size > 0
 
   match words {
+    ["enroll", name] if roster.names.has(name) => fail Mistake {
+      message: "the name {name} has been used already",
+    }
+    ["enroll", name] => :enroll(name)
     ["pick", device, photo] => :pick(roster.id(device), photo)
     ["unpick", device, photo] => :unpick(roster.id(device), photo)
     ["send", from, to] => :send(roster.id(from), roster.id(to))
@@ -86,7 +98,9 @@ pub fn Step.parse(words: [Str], roster: Roster) -> Step {
     ["sync", a, b] => :sync(roster.id(a), roster.id(b))
     ["settle"] => :settle
     ["show"] => :show
-    ["devices", ..] => fail Mistake { message: "devices can't enroll partway through" }
+    ["devices", ..] => fail Mistake {
+      message: "devices can't enroll partway through, but enroll NAME can",
+    }
     else => {
       usage = Usage.from_name(words[0]) else fail Mistake { message: "{words[0]} isn't a step" }
       fail Mistake { message: "expected {usage.name}{usage.operands}" }
@@ -101,6 +115,7 @@ fn parse_message_id(word: Str) -> MessageId {
 
 pub fn Step.line(self, roster: Roster) -> Text {
   match self {
+    :enroll(name) => "enroll {name}"
     :pick(device, photo) => "pick {roster.name(device)} {photo}"
     :unpick(device, photo) => "unpick {roster.name(device)} {photo}"
     :send(from, to) => "send {roster.name(from)} {roster.name(to)}"
@@ -147,6 +162,7 @@ pub fn Step.run(self, edit network: Network) -> Outcome {
   }
 
   match self {
+    :enroll(_) => network.enroll()
     :pick(device, photo) => return :tagged(network.pick(device, photo))
     :unpick(device, photo) => {
       removal = network.unpick(device, photo) else return :no_effect

@@ -35,7 +35,9 @@ test "a mistake says what's wrong" {
   expect mistake_in("settle now") == "expected settle"
   expect mistake_in("pick zoe veil") == "zoe isn't enrolled"
   expect mistake_in("dance") == "dance isn't a step"
-  expect mistake_in("devices zoe") == "devices can't enroll partway through"
+  expect mistake_in("devices zoe") == "devices can't enroll partway through, but enroll NAME can"
+  expect mistake_in("enroll") == "expected enroll NAME"
+  expect mistake_in("enroll ann") == "the name ann has been used already"
   number = each("-1", "one", "9000000000000000000", "99999999999999999999")
   expect mistake_in("deliver {number}") == "{number} isn't a message number"
 }

@@ -1,7 +1,10 @@
 // Tags name changes, and a Version says which changes a device has seen.
 
-// A device's position in the list of enrolled devices.
+// A device's position in the order of enrollment.
 pub type DeviceId = Size
+
+// The photographer's device, which enrolls the others.
+pub const studio_id: DeviceId = 0
 
 pub type ChangeNumber = Size where it >= 1
 
