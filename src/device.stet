@@ -30,10 +30,13 @@ pub data Message {
   // Acknowledgments are passed on, so two devices needn't ever meet to get each other's. There is
   // one for each device that the sender has heard of, so this is also the news of enrollments.
   acks: List<Version>,
+
+  // The devices that the sender has heard are retired.
+  retired: Set<DeviceId>,
 }
 
 // All of this is on disk. A change is saved whole before the device shows it or sends anything, so
-// a crash can't take back a tag, or an acknowledgment that the device gave or got.
+// a crash can't take back a tag, an acknowledgment that the device gave or got, or any news.
 pub type Device {
   pub readonly id: DeviceId,
   pub readonly ledger: Ledger,
@@ -41,6 +44,9 @@ pub type Device {
   // For each device that this one has heard of, the changes that it's known to have seen. The
   // studio gives out ids in order, so those devices are always the first so many.
   pub readonly acks: List<Version>,
+
+  // The devices that this one has heard are retired.
+  pub readonly retired: Set<DeviceId> = Set(),
 }
 
 pub fn Ledger.new() -> Ledger {
@@ -49,7 +55,7 @@ pub fn Ledger.new() -> Ledger {
 
 pub fn Device.new(id: DeviceId, device_count: Size) -> Device {
   require id < device_count
-  claim result.id == id and result.acks.size == device_count
+  claim result.id == id and result.acks.size == device_count and result.retired.is_empty()
   claim result.ledger.picks.is_empty() and result.ledger.tombstones.is_empty()
   claim every tag: Tag { not result.ledger.seen.has(tag) }
   claim every acked in result.acks {
@@ -81,7 +87,7 @@ pub fn Device.pick(edit self, photo: Str) -> Tag {
   }
 
   claim identical(@ledger.tombstones, old @ledger.tombstones)
-  claim @id == old @id and identical(@acks, old @acks)
+  claim @id == old @id and identical(@acks, old @acks) and identical(@retired, old @retired)
 
   tag = @ledger.seen.add_next(@id)
   @ledger.picks[tag] = photo
@@ -121,7 +127,7 @@ pub fn Device.unpick(edit self, photo: Str) -> Tag? {
     }
   }
 
-  claim @id == old @id and identical(@acks, old @acks)
+  claim @id == old @id and identical(@acks, old @acks) and identical(@retired, old @retired)
 
   tags = @ledger.tags_of(photo)
   if tags.is_empty() { return none }
@@ -136,9 +142,9 @@ pub fn Device.unpick(edit self, photo: Str) -> Tag? {
 // it had heard of a newcomer, the newcomer has seen too, and nobody needs to hear of it in time.
 pub fn Device.enroll(edit self) -> Device {
   require @id == studio_id and studio_id < @acks.size
-  claim @id == old @id and identical(@ledger, old @ledger)
+  claim @id == old @id and identical(@ledger, old @ledger) and identical(@retired, old @retired)
   claim result.id == old @acks.size and @acks.size == result.id + 1
-  claim identical(result.ledger, @ledger) and identical(result.acks, @acks)
+  claim identical(result, Device { ..self, id: result.id })
   claim every peer in 0..@acks.size {
     identical(
       @acks[peer],
@@ -152,9 +158,32 @@ pub fn Device.enroll(edit self) -> Device {
   Device { ..self, id }
 }
 
+pub fn Device.retire(edit self, peer: DeviceId) {
+  spec before = old @ledger
+  claim every other: DeviceId {
+    @retired.has(other) == ((old @retired).has(other) or other == peer)
+  }
+
+  claim @id == old @id and identical(@acks, old @acks)
+  claim identical(@ledger.seen, before.seen) and identical(@ledger.picks, before.picks)
+  claim every tag: Tag {
+    @ledger.tombstones.has(tag) == (before.tombstones.has(tag) and not @has_every_ack(tag))
+  }
+
+  claim every removal: Tag, pick: Tag {
+    @ledger.buries(removal, pick)
+      == (before.buries(removal, pick) and @ledger.tombstones.has(removal))
+  }
+
+  @retired.add(peer)
+  @discard_tombstones()
+}
+
 // The peer may be a newcomer that this device hasn't heard of, which then gets everything.
 pub fn Device.message_for(self, peer: DeviceId) -> Message {
-  claim result.from == @id and result.to == peer
+  // A retired device may need tombstones that are gone, and would keep their picks for good.
+  require not @retired.has(peer)
+  claim result.from == @id and result.to == peer and identical(result.retired, @retired)
   claim identical(result.news.seen, @ledger.seen) and identical(result.acks, @acks)
   claim every tag: Tag {
     result.news.picks.get(tag) == if @has_ack(peer, tag) { none } else { @ledger.picks.get(tag) }
@@ -176,10 +205,14 @@ pub fn Device.message_for(self, peer: DeviceId) -> Message {
     tombstones: @ledger.tombstones.filter((removal, _) => not acked.has(removal)),
   }
 
-  Message { from: @id, to: peer, news, acks: @acks }
+  Message { from: @id, to: peer, news, acks: @acks, retired: @retired }
 }
 
+pub fn Device.refuses(self, message: Message) -> Bool { @retired.has(message.from) }
+
 pub fn Device.receive(edit self, message: Message) {
+  require not @refuses(message)
+
   // A message leaves out what its recipient has, so any other device would get gaps from it.
   require message.to == @id and message.from < message.acks.size
   spec before = old @ledger
@@ -205,6 +238,11 @@ pub fn Device.receive(edit self, message: Message) {
     }
   }
 
+  claim every peer: DeviceId {
+    @retired.has(peer) == ((old @retired).has(peer) or message.retired.has(peer))
+  }
+
+  @retired.add_all(message.retired)
   @ledger.merge(message.news)
   @acks.grow_to(message.acks.size, Version.new())
   for peer, acked in message.acks { @acks[peer].add_all(acked) }
@@ -221,7 +259,7 @@ pub fn Device.has_heard_of(self, peer: DeviceId) -> Bool { peer < @acks.size }
 
 // Whether this device still needs that peer's acknowledgment of a change.
 pub fn Device.is_waiting_for(self, peer: DeviceId, tag: Tag) -> Bool {
-  peer != @id and @has_heard_of(peer) and not @acks[peer].has(tag)
+  peer != @id and @has_heard_of(peer) and not @acks[peer].has(tag) and not @retired.has(peer)
 }
 
 fn Device.is_waiting_for_anyone(self, tag: Tag) -> Bool {
@@ -354,9 +392,10 @@ pub spec fn Device.has_ack(self, peer: Int, tag: Tag) -> Bool {
   0 <= peer < @acks.size and @acks[peer].has(tag)
 }
 
-// Whether every other device that this one has heard of is known to have seen that change.
+// Whether every other device is known to have seen that change, of those that this one has heard
+// are enrolled and hasn't heard are retired.
 pub spec fn Device.has_every_ack(self, tag: Tag) -> Bool {
-  every peer in 0..@acks.size { peer == @id or @acks[peer].has(tag) }
+  every peer in 0..@acks.size { peer == @id or @retired.has(peer) or @acks[peer].has(tag) }
 }
 
 // Whether this device can tell that a device, which may be itself, has seen that change.
@@ -367,6 +406,9 @@ pub spec fn Device.knows(self, peer: Int, tag: Tag) -> Bool {
 // This device has all the changes, acknowledgments and news that the other has.
 pub spec fn Device.has_heard(self, other: Device) -> Bool {
   @acks.size >= other.acks.size
+    and (every peer: DeviceId {
+      if other.retired.has(peer) { @retired.has(peer) }
+    })
     and (every tag: Tag {
       if other.ledger.seen.has(tag) { @ledger.seen.has(tag) }
     })

@@ -103,10 +103,13 @@ pub spec fn History.fits_device(self, device: Device, devices: [Device]) -> Bool
   @backs(device.ledger)
     and (every pick: Tag { @accounts_for(device.ledger, pick) })
     and (every peer in 0..devices.size {
-      peer == device.id or @keeps_tombstones(device.ledger, devices[peer].ledger.seen)
+      peer == device.id
+        or device.retired.has(peer)
+        or @keeps_tombstones(device.ledger, devices[peer].ledger.seen)
     })
     and are_true(device.acks, devices)
     and device.id < device.acks.size
+    and not device.retired.has(studio_id)
     and (device.id != studio_id or device.acks.size == devices.size)
 }
 
@@ -122,6 +125,7 @@ pub spec fn History.fits_message(self, message: Message, devices: [Device]) -> B
     and @keeps_tombstones(message.news, devices[message.to].ledger.seen)
     and is_within(message.news.seen, devices[message.from].ledger.seen)
     and are_true(message.acks, devices)
+    and not message.retired.has(studio_id)
     and every id in message.acks.size..devices.size {
       message.from != studio_id or is_within(message.news.seen, devices[id].ledger.seen)
     }

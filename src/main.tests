@@ -101,3 +101,56 @@ test "a seed gives the run that it always has" with scenarios {
     ]
   })
 }
+
+test "a used name and a sync with a retired device are mistakes" with scenarios {
+  with_tool(() => {
+    reused = """
+      devices studio phone
+      pick phone veil
+      sync phone studio
+      retire phone
+      enroll phone2
+      pick phone2 cake
+      enroll phone
+      """
+    reused_told = """
+      phone picks veil (phone:1)
+      phone and studio sync
+        studio gains veil
+      studio retires phone
+      studio enrolls phone2
+        phone2 gains veil
+      phone2 picks cake (phone2:1)
+
+      """
+    expect run_command("play", input: reused) == CommandResult {
+      exit_code: 1,
+      stdout: reused_told,
+      stderr: "proofsync: line 7: the name phone has been used already\n",
+    }
+
+    synced = """
+      devices studio ann tablet
+      retire tablet
+      pick tablet veil
+      sync tablet ann
+      sync ann studio
+      sync tablet ann
+      """
+    synced_told = """
+      studio retires tablet
+      tablet picks veil (tablet:1)
+      tablet and ann sync
+        ann gains veil
+      ann and studio sync
+        ann hears that tablet is retired
+        studio gains veil
+
+      """
+    expect run_command("play", input: synced) == CommandResult {
+      exit_code: 1,
+      stdout: synced_told,
+      stderr: "proofsync: line 6: ann has heard that tablet is retired\n",
+    }
+  })
+}

@@ -15,6 +15,7 @@ type Shot = veil | cake
 // A message is chosen by its position among those in flight.
 type Event =
   | enroll
+  | retire(Id)
   | pick(Id, Shot)
   | unpick(Id, Shot)
   | send(Id, Id)
@@ -29,10 +30,11 @@ type Event =
 // Changes are known by their positions in `Model.changes`.
 type Change = picked(Shot) | removed(Shot, seen: Set<Int>)
 
-// What someone can tell: for each device, the changes that it has seen, and who has been enrolled.
-data View { seen: List<Set<Int>>, enrolled: Set<Id> }
+// What someone can tell: for each device, the changes that it has seen, and who has been enrolled
+// or retired.
+data View { seen: List<Set<Int>>, enrolled: Set<Id>, retired: Set<Id> = Set() }
 
-data Letter { id: Int, to: Id, view: View }
+data Letter { id: Int, from: Id, to: Id, view: View }
 
 type Model {
   size: DeviceCount,
@@ -44,6 +46,7 @@ type Model {
   tags: List<Tag> = [],
   offline: Set<Id> = Set(),
   crashed: Set<Id> = Set(),
+  retired: Set<Id> = Set(),
   letters: List<Letter> = [],
 }
 
@@ -62,6 +65,19 @@ fn Model.enroll(edit self) {
   @views.push(@views[0])
   @acknowledged[id] = @acknowledged[0]
 }
+
+fn Model.retire(edit self, id: Id) {
+  @retired.add(id)
+  @views[0].retired.add(id)
+  @note_acknowledgments(0)
+}
+
+fn Model.enrolled(self) -> List<Id> {
+  everyone: List<Id> = List.filled_by(@size, id => id)
+  everyone.filter(id => not @retired.has(id))
+}
+
+fn Model.shuns(self, id: Id, peer: Id) -> Bool { @views[id].retired.has(peer) }
 
 fn Model.known(self, id: Id) -> read Set<Int> { @views[id].seen[id] }
 
@@ -85,6 +101,7 @@ fn Model.record(edit self, id: Id, take change: Change, tag: Tag) {
 
 fn Model.hear(edit self, id: Id, view: View) {
   @views[id].enrolled.add_all(view.enrolled)
+  @views[id].retired.add_all(view.retired)
   for peer, seen in view.seen {
     @views[id].seen[peer].add_all(seen)
     @views[id].seen[id].add_all(seen)
@@ -96,7 +113,9 @@ fn Model.hear(edit self, id: Id, view: View) {
 fn Model.note_acknowledgments(edit self, id: Id) {
   view = @views[id]
   for at in 0..@changes.size {
-    if view.enrolled.all(peer => view.seen[peer].has(at)) { @acknowledged[id].add(at) }
+    if view.enrolled.all(peer => view.retired.has(peer) or view.seen[peer].has(at)) {
+      @acknowledged[id].add(at)
+    }
   }
 }
 
@@ -114,6 +133,7 @@ fn Model.catch_up(edit self, group: [Id]) {
 
 fn Event.among(self, size: DeviceCount) -> Event {
   match self {
+    :retire(id) => :retire(id % size)
     :pick(id, shot) => :pick(id % size, shot)
     :unpick(id, shot) => :unpick(id % size, shot)
     :send(from, to) => :send(from % size, to % size)
@@ -131,6 +151,10 @@ fn run_both(edit model: Model, edit network: Network, event: Event) {
       model.enroll()
       network.enroll()
     }
+    :retire(id) => if id != 0 and not model.retired.has(id) and not model.crashed.has(0) {
+      model.retire(id)
+      network.retire(id)
+    }
     :pick(id, shot) => if not model.crashed.has(id) {
       model.record(id, :picked(shot), network.pick(id, shot.name))
     }
@@ -139,12 +163,15 @@ fn run_both(edit model: Model, edit network: Network, event: Event) {
       expect (removal is none) == model.picks_of(id, shot).is_empty()
       if removal is some(tag) { model.record(id, :removed(shot, model.known(id)), tag) }
     }
-    :send(from, to) => if from != to and not model.is_away(from) {
-      model.letters.push(Letter { id: network.send(from, to), to, view: model.views[from] })
+    :send(from, to) => if from != to and not model.is_away(from) and not model.shuns(from, to) {
+      model.letters.push(Letter { id: network.send(from, to), from, to, view: model.views[from] })
     }
     :arrive(at) => if model.letters.size > 0 {
       letter = model.letters[Int(at) % model.letters.size]
-      if not model.is_away(letter.to) { model.hear(letter.to, letter.view) }
+      if not model.is_away(letter.to) and not model.shuns(letter.to, letter.from) {
+        model.hear(letter.to, letter.view)
+      }
+
       _ = network.deliver_copy(letter.id)
     }
     :lose(at) => if model.letters.size > 0 {
@@ -163,12 +190,15 @@ fn run_both(edit model: Model, edit network: Network, event: Event) {
       network.restart(id)
     }
     :sync(a, b) => if a != b and not model.is_away(a) and not model.is_away(b) {
-      model.catch_up([a, b])
-      network.sync(a, b)
+      if model.shuns(a, b) or model.shuns(b, a) {
+        expect network.sync(a, b) fails :heard_retired(_, _)
+      } else {
+        model.catch_up([a, b])
+        network.sync(a, b)
+      }
     }
     :settle => {
-      everyone: List<Id> = List.filled_by(model.size, id => id)
-      model.catch_up(everyone.filter(id => not model.is_away(id)))
+      model.catch_up(model.enrolled().filter(id => not model.is_away(id)))
       network.settle()
     }
   }
@@ -184,8 +214,10 @@ fn expect_alike(model: Model, network: Network, id: Id) {
 
   device = network.devices[id]
   expect device.ledger.picks == picks
+  expect not device.retired.has(id)
   for peer in 0..model.size {
     expect device.has_heard_of(peer) == model.views[id].enrolled.has(peer)
+    expect device.retired.has(peer) == model.shuns(id, peer)
   }
 
   expect device.favorites() == Set.of(picks.values()).keys().sorted()
@@ -194,8 +226,9 @@ fn expect_alike(model: Model, network: Network, id: Id) {
     :removed(shot, _) = model.changes[at] else continue
     if not model.acknowledged[id].has(at) { tombstones[model.tags[at]] = shot.name }
 
-    // Whatever was acknowledged, there's a tombstone while some device hasn't heard of the removal.
-    for peer in 0..model.size {
+    // Whatever was acknowledged, there's a tombstone while an enrolled device hasn't heard of the
+    // removal.
+    for peer in model.enrolled() {
       expect model.known(peer).has(at) or device.ledger.tombstones.has(model.tags[at])
     }
   }
@@ -203,8 +236,8 @@ fn expect_alike(model: Model, network: Network, id: Id) {
   expect Map.of_pairs(device.ledger.tombstones.map((tag, held) => (tag, held.photo))) == tombstones
 }
 
-// Everyone comes back, and messages pass up and down a chain, in which only neighbors meet. Then
-// every old message turns up.
+// Everyone comes back, and messages pass up and down a chain of the enrolled devices, in which only
+// neighbors meet. Then every old message turns up.
 fn expect_recovery(edit model: Model, edit network: Network) {
   for id in 0..model.size {
     run_both(edit model, edit network, :restart(id))
@@ -212,8 +245,9 @@ fn expect_recovery(edit model: Model, edit network: Network) {
   }
 
   stale = replace(edit model.letters, [])
-  up = List.filled_by(model.size - 1, id => Event.send(id, id + 1))
-  down = List.filled_by(model.size - 1, id => Event.send(id + 1, id)).reversed()
+  chain = model.enrolled()
+  up = List.filled_by(chain.size - 1, at => Event.send(chain[at], chain[at + 1]))
+  down = List.filled_by(chain.size - 1, at => Event.send(chain[at + 1], chain[at])).reversed()
   for send in up + down + up + down {
     for event in [send, :arrive(0), :lose(0)] { run_both(edit model, edit network, event) }
   }
@@ -221,7 +255,8 @@ fn expect_recovery(edit model: Model, edit network: Network) {
   agreed = network.devices[0].favorites()
   model.letters = stale
   loop {
-    for device in network.devices {
+    for id in chain {
+      device = network.devices[id]
       expect device.favorites() == agreed and device.ledger.tombstones.is_empty()
     }
 
@@ -244,7 +279,7 @@ test "so do long runs" (size: FirstCount, seed: u32) {
   for _ in 0..200 {
     id = rng.below(model.size)
     shot = Shot.all[rng.below(Shot.all.size)]
-    event: Event = match rng.below(22) {
+    event: Event = match rng.below(23) {
       0..=1 => :pick(id, shot)
       2..=3 => :unpick(id, shot)
       4..=8 => :send(id, rng.below(model.size))
@@ -253,6 +288,7 @@ test "so do long runs" (size: FirstCount, seed: u32) {
       17 => :set_online(id, rng.chance(0.8))
       18 => if rng.chance(0.2) { :settle } else { :sync(id, rng.below(model.size)) }
       19 => if rng.chance(0.2) { :enroll } else { :send(0, id) }
+      20 => if rng.chance(0.2) { :retire(id) } else { :send(id, 0) }
       else => if rng.chance(0.2) { :crash(id) } else { :restart(id) }
     }
 

@@ -9,13 +9,26 @@ import ./version { DeviceId, Tag, studio_id }
 // Messages are numbered from 1, in the order that they were sent.
 pub type MessageId = Size
 
-// The two are independent: a device that crashes while it's offline restarts offline.
-pub data Status { is_online: Bool = true, is_running: Bool = true }
+// These are independent: a device that crashes while it's offline restarts offline, and one that is
+// retired doesn't know, and carries on.
+pub data Status { is_online: Bool = true, is_running: Bool = true, is_retired: Bool = false }
 
 pub fn Status.is_reachable(self) -> Bool { @is_online and @is_running }
 
+fn Status.can_settle(self) -> Bool { @is_reachable() and not @is_retired }
+
 // Something that can't happen in the network's present state. It changes nothing.
-pub type Refusal = crashed(DeviceId) | offline(DeviceId) | to_itself | not_in_flight(MessageId)
+pub type Refusal =
+  | crashed(DeviceId)
+  | offline(DeviceId)
+  | to_itself
+  | not_in_flight(MessageId)
+  | retiring_the_studio
+  | already_retired(DeviceId)
+  | heard_retired(by: DeviceId, peer: DeviceId)
+
+// What became of a message, or of a copy of one.
+pub type Delivery = arrived | lost | refused
 
 pub type Network {
   pub readonly devices: List<Device>,
@@ -48,21 +61,21 @@ pub type Network {
 
   // A device that is away hears nothing, so its removals can't touch what was picked meanwhile.
   // This doesn't call `is_reachable`, which the code does, so that a slip there can't change both.
-  claim every pub method except [pick, unpick] {
+  claim every pub method except [pick, unpick, retire] {
     every id in 0..old @devices.size {
       ((old @statuses)[id].is_online and (old @statuses)[id].is_running)
         or identical(@devices[id], (old @devices)[id])
     }
   }
 
-  // No step loses an acknowledgment, so faults can delay the end of a tombstone, but never make it
-  // wait for the same device twice.
+  // No step loses an acknowledgment or any news, so faults can delay the end of a tombstone, but
+  // never make it wait for the same device twice.
   claim every method {
     every id in 0..old @devices.size { @devices[id].has_heard((old @devices)[id]) }
   }
 
   claim every method except [enroll] { @devices.size == old @devices.size }
-  claim every method except [enroll, set_online, crash, restart] {
+  claim every method except [enroll, retire, set_online, crash, restart] {
     identical(@statuses, old @statuses)
   }
 
@@ -140,7 +153,7 @@ pub fn Network.enroll(edit self) {
 
   // It starts running and online, with all that the studio holds and has heard.
   claim if succeeds {
-    @statuses == old @statuses + [Status { is_online: true, is_running: true }]
+    @statuses == old @statuses + [Status { is_online: true, is_running: true, is_retired: false }]
       and identical(@devices[studio_id].ledger, (old @devices)[studio_id].ledger)
       and identical(@devices[id].ledger, @devices[studio_id].ledger)
       and @devices[id].has_heard(@devices[studio_id])
@@ -151,6 +164,30 @@ pub fn Network.enroll(edit self) {
   newcomer = @devices[studio_id].enroll()
   @devices.push(newcomer)
   @statuses.push(Status {})
+}
+
+// The studio needn't be online. Nobody else hears of it in this step.
+pub fn Network.retire(edit self, id: DeviceId) {
+  require id < @devices.size
+  spec before = old self
+  claim succeeds
+    == (before.statuses[studio_id].is_running
+      and id != studio_id
+      and not before.statuses[id].is_retired)
+  claim if fails { identical(self, before) }
+  claim only_changes(studio_id, before.devices, @devices)
+    and identical(@in_flight, before.in_flight)
+  claim identical(@devices[studio_id].ledger.seen, before.devices[studio_id].ledger.seen)
+  claim if succeeds {
+    @statuses
+      == before.statuses.with_item_at(id, Status { ..before.statuses[id], is_retired: true })
+  }
+
+  if id == studio_id { fail Refusal.retiring_the_studio }
+  if @statuses[id].is_retired { fail Refusal.already_retired(id) }
+  @check_running(studio_id)
+  @devices[studio_id].retire(id)
+  @statuses[id].is_retired = true
 }
 
 pub fn Network.pick(edit self, id: DeviceId, photo: Str) -> Tag {
@@ -208,7 +245,8 @@ pub fn Network.unpick(edit self, id: DeviceId, photo: Str) -> Tag? {
 // A sender can't tell whether its recipient is reachable.
 pub fn Network.send(edit self, from: DeviceId, to: DeviceId) -> MessageId {
   require from < @devices.size and to < @devices.size
-  claim succeeds == (from != to and @statuses[from].is_reachable())
+  claim succeeds
+    == (from != to and @statuses[from].is_reachable() and not @devices[from].retired.has(to))
   claim if fails { identical(self, old self) }
   claim identical(@devices, old @devices)
   claim if succeeds {
@@ -217,31 +255,46 @@ pub fn Network.send(edit self, from: DeviceId, to: DeviceId) -> MessageId {
       and message.from == from
       and identical(message.news.seen, @devices[from].ledger.seen)
       and identical(message.acks, @devices[from].acks)
+      and identical(message.retired, @devices[from].retired)
   }
 
   if from == to { fail Refusal.to_itself }
   @check_reachable(from)
+  @check_will_talk(from, to)
   @sent_count += 1
   @in_flight[@sent_count] = @message_between(from, to)
   @sent_count
 }
 
-// A copy of the message arrives, and the message stays in flight until it's dropped. Returns false
-// if the copy was lost because its recipient was offline or crashed.
-pub fn Network.deliver_copy(edit self, id: MessageId) -> Bool {
-  claim if (old @in_flight).get(id) is some(message) and @statuses[message.to].is_reachable() {
-    succeeds and result and only_changes(message.to, old @devices, @devices) and every tag: Tag {
+// A copy of the message arrives, and the message stays in flight until it's dropped. The copy is
+// lost if its recipient is offline or crashed.
+pub fn Network.deliver_copy(edit self, id: MessageId) -> Delivery {
+  claim succeeds == (old @in_flight).has(id)
+  claim if succeeds and (old @in_flight).get(id) is some(message) {
+    result
+      == if not @statuses[message.to].is_reachable() {
+        Delivery.lost
+      } else if (old @devices)[message.to].retired.has(message.from) {
+        Delivery.refused
+      } else {
+        Delivery.arrived
+      }
+  }
+
+  claim if succeeds and result is :arrived and (old @in_flight).get(id) is some(message) {
+    only_changes(message.to, old @devices, @devices) and every tag: Tag {
       @devices[message.to].ledger.seen.has(tag)
         == ((old @devices)[message.to].ledger.seen.has(tag) or message.news.seen.has(tag))
     }
   } else {
-    (fails or not result) and identical(self, old self)
+    identical(self, old self)
   }
 
   message = @in_flight.get(id) else fail Refusal.not_in_flight(id)
-  if not @statuses[message.to].is_reachable() { return false }
+  if not @statuses[message.to].is_reachable() { return :lost }
+  if @devices[message.to].refuses(message) { return :refused }
   @hand_over(message)
-  true
+  :arrived
 }
 
 pub fn Network.drop(edit self, id: MessageId) {
@@ -253,7 +306,12 @@ pub fn Network.drop(edit self, id: MessageId) {
 // Two devices swap their changes and acknowledge them, over a connection that doesn't fail.
 pub fn Network.sync(edit self, a: DeviceId, b: DeviceId) {
   require a < @devices.size and b < @devices.size
-  claim succeeds == (a != b and @statuses[a].is_reachable() and @statuses[b].is_reachable())
+  claim succeeds
+    == (a != b
+      and @statuses[a].is_reachable()
+      and @statuses[b].is_reachable()
+      and not (old @devices)[a].retired.has(b)
+      and not (old @devices)[b].retired.has(a))
   claim if fails { identical(self, old self) }
   claim if succeeds { have_seen_the_same(@devices[a], @devices[b]) }
 
@@ -271,12 +329,15 @@ pub fn Network.sync(edit self, a: DeviceId, b: DeviceId) {
   if a == b { fail Refusal.to_itself }
   @check_reachable(a)
   @check_reachable(b)
+  @check_will_talk(a, b)
+  @check_will_talk(b, a)
   @tell(a, b)
   @tell(b, a)
   @tell(a, b)
 }
 
-// All the reachable devices catch up with each other. Messages that are in flight stay there.
+// All the reachable devices catch up with each other, except those that are retired. Messages that
+// are in flight stay there.
 pub fn Network.settle(edit self) {
   claim every a in 0..@devices.size, b in 0..@devices.size {
     if @statuses[a].is_reachable() and @statuses[b].is_reachable() {
@@ -288,7 +349,7 @@ pub fn Network.settle(edit self) {
     @has_no_tombstones() and every device in @devices { @history.is_all_seen(device.ledger.seen) }
   }
 
-  hub = @statuses.find_where(status => status.is_reachable()) else return
+  hub = @statuses.find_where(status => status.can_settle()) else return
 
   // The first round spreads the changes, and the second spreads their acknowledgments.
   spec start = self
@@ -329,7 +390,7 @@ pub fn Network.restart(edit self, id: DeviceId) {
 }
 
 fn Network.relay_through(edit self, hub: DeviceId) {
-  require hub < @devices.size and @statuses[hub].is_reachable()
+  require hub < @devices.size and @statuses[hub].can_settle()
   claim every id in 0..@devices.size {
     if @statuses[id].is_reachable() {
       have_seen_the_same(@devices[id], @devices[hub])
@@ -347,7 +408,7 @@ fn Network.relay_through(edit self, hub: DeviceId) {
       if @statuses[done].is_reachable() { @devices[hub].has_heard(start[done]) }
     }
 
-    if id != hub and @statuses[id].is_reachable() { @tell(id, hub) }
+    if id != hub and @statuses[id].can_settle() { @tell(id, hub) }
   }
 
   spec gathered = @devices[hub]
@@ -364,7 +425,7 @@ fn Network.relay_through(edit self, hub: DeviceId) {
       }
     }
 
-    if id != hub and @statuses[id].is_reachable() { @tell(hub, id) }
+    if id != hub and @statuses[id].can_settle() { @tell(hub, id) }
   }
 }
 
@@ -401,4 +462,8 @@ fn Network.check_running(self, id: DeviceId) {
 fn Network.check_reachable(self, id: DeviceId) {
   @check_running(id)
   if not @statuses[id].is_online { fail Refusal.offline(id) }
+}
+
+fn Network.check_will_talk(self, id: DeviceId, peer: DeviceId) {
+  if @devices[id].retired.has(peer) { fail Refusal.heard_retired(id, peer) }
 }

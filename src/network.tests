@@ -1,6 +1,6 @@
 fn Network.send_now(edit self, from: DeviceId, to: DeviceId) {
   id = @send(from, to)
-  expect @deliver_copy(id)
+  expect @deliver_copy(id) == :arrived
   @drop(id)
 }
 
@@ -11,11 +11,11 @@ test "a device that is offline can pick, but can't send or receive" {
   _ = network.pick(1, "cake")
   expect network.send(0, 1) fails :offline(0)
   id = network.send(1, 0)
-  expect not network.deliver_copy(id)
+  expect network.deliver_copy(id) == :lost
   expect network.devices[0].favorites() == ["veil"]
 
   network.set_online(0, true)
-  expect network.deliver_copy(id)
+  expect network.deliver_copy(id) == :arrived
   expect network.devices[0].favorites() == ["cake", "veil"]
 }
 
@@ -27,7 +27,7 @@ test "a device that has crashed does nothing until it restarts" {
   expect network.unpick(0, "veil") fails :crashed(0)
   expect network.send(0, 1) fails :crashed(0)
   id = network.send(1, 0)
-  expect not network.deliver_copy(id)
+  expect network.deliver_copy(id) == :lost
 
   network.restart(0)
   expect network.pick(0, "cake") != before

@@ -17,17 +17,19 @@ type Stage {
 }
 
 // Something that the studio did, and that the others hear of later.
-type Notice = enrolled(DeviceId)
+type Notice = enrolled(DeviceId) | retired(DeviceId)
 
 fn Notice.has_reached(self, device: Device) -> Bool {
   match self {
     :enrolled(id) => device.has_heard_of(id)
+    :retired(id) => device.retired.has(id)
   }
 }
 
 fn Notice.describe(self, roster: Roster) -> Text {
   match self {
     :enrolled(id) => "{roster.name(id)} is enrolled"
+    :retired(id) => "{roster.name(id)} is retired"
   }
 }
 
@@ -54,10 +56,11 @@ fn Stage.play(edit self, step: Step) -> List<Text> {
   unheard =
     listeners.map(id => @notices.filter(notice => not notice.has_reached(@network.devices[id])))
   ignored = @describe_stale_picks(step)
+  ends = @ends_of_message(step)
   outcome = step.run(edit @network)
 
-  var lines: List<Text> = [@headline(step, outcome, listeners)]
-  if outcome is :no_effect { return lines }
+  var lines: List<Text> = [@headline(step, outcome, ends)]
+  if outcome is :no_effect | :refused { return lines }
   if step is :show {
     for line in describe_network(@network, @roster) { lines.push("  {line}") }
   }
@@ -68,6 +71,8 @@ fn Stage.play(edit self, step: Step) -> List<Text> {
     @notices.push(:enrolled(id))
     lines.append(describe_changes(name, Ledger.new(), @network.devices[id].ledger, @roster))
   }
+
+  if step is :retire(id) { @notices.push(:retired(id)) }
 
   lines.append(ignored)
   for at, id in listeners {
@@ -83,7 +88,7 @@ fn Stage.play(edit self, step: Step) -> List<Text> {
   lines
 }
 
-// The devices that may get a message in this step.
+// The devices that may get a message in this step, or lose tombstones to a retirement.
 fn Stage.listeners(self, step: Step) -> List<DeviceId> {
   match step {
     :deliver(id) | :repeat(id) => if @network.in_flight.get(id) is some(message) {
@@ -91,10 +96,18 @@ fn Stage.listeners(self, step: Step) -> List<DeviceId> {
     } else {
       []
     }
+    :retire(_) => [studio_id]
     :sync(a, b) => [a, b]
     :settle => List.filled_by(@roster.size(), id => id)
     else => []
   }
+}
+
+// The sender and the recipient of the message that this step brings, if it brings one.
+fn Stage.ends_of_message(self, step: Step) -> (DeviceId, DeviceId)? {
+  :deliver(id) | :repeat(id) = step else return none
+  message = try @network.in_flight.get(id)
+  (message.from, message.to)
 }
 
 fn Stage.describe_stale_picks(self, step: Step) -> List<Text> {
@@ -106,10 +119,11 @@ fn Stage.describe_stale_picks(self, step: Step) -> List<Text> {
   })
 }
 
-fn Stage.headline(self, step: Step, outcome: Outcome, listeners: [DeviceId]) -> Text {
+fn Stage.headline(self, step: Step, outcome: Outcome, ends: (DeviceId, DeviceId)?) -> Text {
   roster = @roster
   match step {
     :enroll(name) => "{roster.name(studio_id)} enrolls {name}"
+    :retire(id) => "{roster.name(studio_id)} retires {roster.name(id)}"
     :pick(id, photo) => "{roster.name(id)} picks {photo}{@as_tag(outcome)}"
     :unpick(id, photo) if outcome is :no_effect =>
       "{roster.name(id)} has no pick of {photo} to remove"
@@ -121,8 +135,8 @@ fn Stage.headline(self, step: Step, outcome: Outcome, listeners: [DeviceId]) -> 
       tombstones = news.tombstones.size.with_noun("tombstone", "tombstones")
       "{roster.name(from)} sends message {id} to {roster.name(to)}, with {picks} and {tombstones}"
     }
-    :deliver(id) => "message {id} {@arrival(outcome, listeners[0])}"
-    :repeat(id) => "a copy of message {id} {@arrival(outcome, listeners[0])}"
+    :deliver(id) => "message {id} {@arrival(outcome, ends)}"
+    :repeat(id) => "a copy of message {id} {@arrival(outcome, ends)}"
     :lose(id) => "message {id} is lost"
     :offline(id) => "{roster.name(id)} goes offline"
     :online(id) => "{roster.name(id)} comes online"
@@ -138,9 +152,13 @@ fn Stage.as_tag(self, outcome: Outcome) -> Text {
   if outcome is :tagged(tag) { " ({tag_name(tag, @roster)})" } else { "" }
 }
 
-fn Stage.arrival(self, outcome: Outcome, to: DeviceId) -> Text {
-  name = @roster.name(to)
-  if outcome is :no_effect { "is lost, since {name} is away" } else { "reaches {name}" }
+fn Stage.arrival(self, outcome: Outcome, ends: (DeviceId, DeviceId)?) -> Text {
+  (from, to) = ends else panic("the step ran, so its message was in flight")
+  match outcome {
+    :no_effect => "is lost, since {@roster.name(to)} is away"
+    :refused => "is refused, since {@roster.name(from)} is retired"
+    else => "reaches {@roster.name(to)}"
+  }
 }
 
 fn Stage.explain(self, refusal: Refusal) -> Text {
@@ -149,5 +167,8 @@ fn Stage.explain(self, refusal: Refusal) -> Text {
     :offline(id) => "{@roster.name(id)} is offline"
     :to_itself => "a device can't send to itself"
     :not_in_flight(id) => "message {id} isn't in flight"
+    :retiring_the_studio => "{@roster.name(studio_id)} is the studio, which can't be retired"
+    :already_retired(id) => "{@roster.name(id)} is retired already"
+    :heard_retired(by, peer) => "{@roster.name(by)} has heard that {@roster.name(peer)} is retired"
   }
 }

@@ -11,13 +11,14 @@ pub fn describe_network(network: Network, roster: Roster) -> List<Text> {
     status = network.statuses[id]
     crashed = if status.is_running { "" } else { " (crashed)" }
     offline = if status.is_online { "" } else { " (offline)" }
+    retired = if status.is_retired { " (retired)" } else { "" }
     favorites = if device.ledger.picks.is_empty() {
       "no favorites"
     } else {
       device.favorites().join(", ")
     }
 
-    lines.push("{roster.name(id)}{crashed}{offline}: {favorites}")
+    lines.push("{roster.name(id)}{crashed}{offline}{retired}: {favorites}")
     lines.append(describe_tombstones(device, roster))
   }
 

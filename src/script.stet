@@ -6,6 +6,7 @@ import ./version { DeviceId, Tag }
 
 pub type Step =
   | enroll(name: Text)
+  | retire(DeviceId)
   | pick(DeviceId, Photo)
   | unpick(DeviceId, Photo)
   | send(from: DeviceId, to: DeviceId)
@@ -22,6 +23,7 @@ pub type Step =
 
 table Usage | operands: Str {
   enroll    | " NAME"
+  retire    | " DEVICE"
   pick      | " DEVICE PHOTO"
   unpick    | " DEVICE PHOTO"
   send      | " FROM TO"
@@ -85,6 +87,7 @@ pub fn Step.parse(words: [Str], roster: Roster) -> Step {
       message: "the name {name} has been used already",
     }
     ["enroll", name] => :enroll(name)
+    ["retire", device] => :retire(roster.id(device))
     ["pick", device, photo] => :pick(roster.id(device), photo)
     ["unpick", device, photo] => :unpick(roster.id(device), photo)
     ["send", from, to] => :send(roster.id(from), roster.id(to))
@@ -116,6 +119,7 @@ fn parse_message_id(word: Str) -> MessageId {
 pub fn Step.line(self, roster: Roster) -> Text {
   match self {
     :enroll(name) => "enroll {name}"
+    :retire(device) => "retire {roster.name(device)}"
     :pick(device, photo) => "pick {roster.name(device)} {photo}"
     :unpick(device, photo) => "unpick {roster.name(device)} {photo}"
     :send(from, to) => "send {roster.name(from)} {roster.name(to)}"
@@ -133,7 +137,7 @@ pub fn Step.line(self, roster: Roster) -> Text {
 }
 
 // What a step did, where that isn't plain from the step itself.
-pub type Outcome = done | tagged(Tag) | no_effect
+pub type Outcome = done | tagged(Tag) | no_effect | refused
 
 pub fn Step.run(self, edit network: Network) -> Outcome {
   spec before = old network
@@ -163,6 +167,7 @@ pub fn Step.run(self, edit network: Network) -> Outcome {
 
   match self {
     :enroll(_) => network.enroll()
+    :retire(device) => network.retire(device)
     :pick(device, photo) => return :tagged(network.pick(device, photo))
     :unpick(device, photo) => {
       removal = network.unpick(device, photo) else return :no_effect
@@ -170,9 +175,13 @@ pub fn Step.run(self, edit network: Network) -> Outcome {
     }
     :send(from, to) => _ = network.send(from, to)
     :deliver(message) | :repeat(message) => {
-      has_arrived = network.deliver_copy(message)
+      delivery = network.deliver_copy(message)
       if self is :deliver(_) { network.drop(message) }
-      if not has_arrived { return :no_effect }
+      match delivery {
+        :arrived => {}
+        :lost => return :no_effect
+        :refused => return :refused
+      }
     }
     :lose(message) => network.drop(message)
     :offline(device) => network.set_online(device, false)

@@ -3,7 +3,7 @@
 // A device's position in the order of enrollment.
 pub type DeviceId = Size
 
-// The photographer's device, which enrolls the others.
+// The photographer's device, which enrolls and retires the others.
 pub const studio_id: DeviceId = 0
 
 pub type ChangeNumber = Size where it >= 1
