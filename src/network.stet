@@ -1,6 +1,6 @@
 // The devices and the messages between them. The caller decides what happens next, so any
 // message can be lost, repeated, or held back for as long as it likes.
-import ./device { Device, Message }
+import ./device { Device, Message, Photo }
 import ./history {
   History, Removal, empty_history, have_seen_the_same, is_within, one_device_steps,
 }
@@ -97,12 +97,34 @@ pub spec fn has_spread(before: [Device], after: [Device]) -> Bool {
     and every a in 0..before.size, b in 0..before.size { after[a].has_heard(before[b]) }
 }
 
+pub spec fn Network.is_enrolled(self, id: Int) -> Bool {
+  0 <= id < @statuses.size and not @statuses[id].is_retired
+}
+
+// A change counts if a device that is still enrolled has seen it, or made it.
+pub spec fn Network.counts(self, tag: Tag) -> Bool {
+  any id in 0..@devices.size { @is_enrolled(id) and @devices[id].ledger.seen.has(tag) }
+}
+
+// The photo of a pick that counts, unless a removal that counts applies to that pick.
+pub spec fn Network.standing_photo(self, pick: Tag) -> Photo? {
+  if @counts(pick)
+      and not any removal: Tag { @counts(removal) and @history.removes(removal, pick) } {
+    @history.picks.get(pick)
+  } else {
+    none
+  }
+}
+
 pub spec fn Network.is_all_reachable(self) -> Bool {
   every status in @statuses { status.is_reachable() }
 }
 
+// A retired device may keep its own for good.
 pub spec fn Network.has_no_tombstones(self) -> Bool {
-  every device in @devices { device.ledger.tombstones.is_empty() }
+  every id in 0..@devices.size {
+    if @is_enrolled(id) { @devices[id].ledger.tombstones.is_empty() }
+  }
 }
 
 // After one round every device has every change, and after a second it knows that the others do.

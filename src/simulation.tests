@@ -62,6 +62,63 @@ test "a pick that beat a simultaneous removal is expected on every device" {
     == ["All devices agree on 1 favorite, and no tombstones are left.", "  veil"]
 }
 
+fn after_steps(steps: [Step]) -> Simulation {
+  var simulation = Simulation { plan: Plan { devices: 3 }, network: Network.new(3) }
+  for step in steps { simulation.take_step(step) }
+  simulation
+}
+
+test "a retired device's changes count just if they have reached one that is still enrolled" {
+  (ending, favorites) = each<(List<Step>, List<Text>)>(
+    ([], ["veil"]),
+    ([:sync(2, 1)], ["cake"]),
+    ([:sync(2, 1), :retire(1)], ["veil"]),
+    ([:sync(2, 1), :sync(1, 0), :retire(1)], ["cake"]),
+  )
+  start: List<Step> = [:pick(0, "veil"), :settle, :retire(2), :unpick(2, "veil"), :pick(2, "cake")]
+  simulation = after_steps(start + ending + [Step.settle])
+  expect simulation.has_converged() and simulation.standing().values() == favorites
+}
+
+test "a pick stays removed if either of two removals counts" {
+  simulation = after_steps([
+    :pick(0, "veil"),
+    :settle,
+    :unpick(1, "veil"),
+    :unpick(2, "veil"),
+    :retire(each(1, 2)),
+    :settle,
+  ])
+  expect simulation.has_converged() and simulation.standing().is_empty()
+}
+
+test "a retired device's pick is expected everywhere once one enrolled device has it" {
+  simulation = after_steps([:retire(2), :pick(2, "veil"), :sync(2, 1)])
+  expect simulation.summary()[5..] == [
+    "THE DEVICES DID NOT CONVERGE",
+    "studio: no favorites",
+    "client1: veil",
+    "client2 (retired): veil",
+    "studio lacks pick client2:1 of veil",
+  ]
+}
+
+test "a refusal isn't an arrival, and ignores no stale pick" {
+  simulation = after_steps([
+    :pick(2, "veil"),
+    :send(2, 0),
+    :send(2, 0),
+    :repeat(1),
+    :unpick(0, "veil"),
+    :retire(2),
+    :deliver(1),
+    :repeat(2),
+    :deliver(2),
+  ])
+  expect simulation.summary()[1] == "messages:    2 sent, 1 lost, 0 repeated"
+  expect simulation.summary()[3] == "stale picks: 0 ignored"
+}
+
 // These bounds only keep the test quick.
 type FewDevices = Int where 1 <= it <= 8
 type FewTicks = Size where it <= 400
