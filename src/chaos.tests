@@ -1,4 +1,6 @@
+import ./device { Device }
 import ./network { Network }
+import ./scale { Scale }
 
 fn steps_of(plan: Plan) -> List<Step> {
   var steps = List<Step>()
@@ -112,19 +114,65 @@ test "every device picks and unpicks every photo, and sends to every other" {
   expect steps == expected
 }
 
-// These bounds only keep the test quick.
-type FewDevices = DeviceCount where it <= 6
-type FewTicks = Size where it <= 400
+test "enrollments and retirements are spread over the run, even if the studio is mostly away" {
+  faults = each(0, 100)
+  steps = steps_of(Plan { enroll: 4, retire: 4, crashes: faults, offline: faults, loss: 100 })
+  for quarter in steps.chunks(steps.size.ceil_div(4)) {
+    expect quarter.count(step => step is :enroll(_)) == 1
+    expect quarter.count(step => step is :retire(_)) == 1
+  }
+}
 
-test "every step can happen, and the run ends with all caught up" (
+test "newcomers and retired devices pick, unpick and send, and only some refuse the retired" {
+  var network = Network.new(4), kinds = Set<Text>()
+  for step in steps_of(Plan { enroll: 3, retire: 3 }) {
+    if step is :pick(id, _) | :unpick(id, _) | :send(id, _) {
+      verb = if step is :pick(_, _) {
+        "picks"
+      } else if step is :unpick(_, _) {
+        "unpicks"
+      } else {
+        "sends"
+      }
+
+      if id >= 4 { kinds.add("newcomer {verb}") }
+      if network.statuses[id].is_retired { kinds.add("retired {verb}") }
+    }
+
+    if step is :send(_, to) and network.statuses[to].is_retired { kinds.add("sent to retired") }
+    is_from_retired =
+      step is :deliver(id) and network.statuses[network.in_flight[id].from].is_retired
+    outcome = step.run(edit network)
+    if is_from_retired and outcome is :done { kinds.add("retired is heard") }
+    if outcome is :refused { kinds.add("retired is refused") }
+  }
+
+  expect kinds.keys().sorted() == [
+    "newcomer picks", "newcomer sends", "newcomer unpicks", "retired is heard",
+    "retired is refused", "retired picks", "retired sends", "retired unpicks", "sent to retired",
+  ]
+}
+
+test "a run has just the enrollments and retirements that it asks for, however short it is" (
   plan: Plan,
-  devices: FewDevices,
-  ticks: FewTicks,
+  scale: Scale,
 ) {
-  var network = Network.new(devices)
-  for step in steps_of(Plan { ..plan, devices, ticks }) { _ = step.run(edit network) }
+  short = scale.apply_to(plan)
+  steps = steps_of(short)
+  settle = steps.find(:settle) else panic("every run settles")
+  expect steps[..settle].count(step => step is :enroll(_)) == short.enroll
+  expect steps[..settle].count(step => step is :retire(_)) == short.retire
+}
+
+fn Network.enrolled_devices(self) -> List<Device> {
+  @devices.filter(device => not @statuses[device.id].is_retired)
+}
+
+test "every step can happen, and the run ends with all caught up" (plan: Plan, scale: Scale) {
+  var network = Network.new(scale.devices)
+  for step in steps_of(scale.apply_to(plan)) { _ = step.run(edit network) }
   expect network.in_flight.is_empty()
-  for device in network.devices {
+  for device in network.enrolled_devices() {
     expect device.favorites() == network.devices[0].favorites()
     expect device.ledger.tombstones.is_empty()
   }
@@ -141,18 +189,19 @@ fn run_until_settled(plan: Plan) -> (Network, List<Step>) {
 
 test "whatever is in flight after the last tick arrives once every tombstone is gone" (
   plan: Plan,
-  devices: FewDevices,
-  ticks: FewTicks,
+  scale: Scale,
 ) {
-  short = Plan { ..plan, devices, ticks }
+  short = scale.apply_to(plan)
   (network, rest) = run_until_settled(short)
   expect network.statuses.all(status => status.is_reachable())
-  expect network.devices.all(device => device.ledger.tombstones.is_empty())
+  expect network.enrolled_devices().all(device => device.ledger.tombstones.is_empty())
   expect rest == network.in_flight.keys().sorted().map(id => Step.deliver(id)) + [Step.show]
 
   // No message can arrive in the tick that it was sent in, so this one at least is left.
-  steady = Plan { ..short, crashes: 0, offline: 0 }
-  if devices > 1 and ticks > 0 { expect run_until_settled(steady).1.has(:deliver(ticks)) }
+  steady = Plan { ..short, crashes: 0, offline: 0, retire: 0 }
+  if short.devices > 1 and short.ticks > 0 {
+    expect run_until_settled(steady).1.has(:deliver(short.ticks))
+  }
 }
 
 test "the usual run ends with old messages that carry picks whose tombstones are gone" {

@@ -26,7 +26,7 @@ fn play(file: cli.File?) {
 
 fn print_script(plan: Plan) {
   roster = plan.roster()
-  Console.print(roster.line())
+  Console.print(plan.first_line())
   plan.for_each_step(step => Console.print(step.line(roster)))
 }
 

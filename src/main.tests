@@ -46,6 +46,21 @@ test "a script that was made up can be played" with scenarios {
   })
 }
 
+test "a run can retire every client that it ever has, and no more" with scenarios {
+  with_tool(() => {
+    script = run_command("script --devices 3 --enroll 1 --retire 3 --ticks 200").stdout
+    expect script.starts_with("devices studio client1 client2\n")
+      and script.count("\nenroll client3\n") == 1
+    played = run_command("play", input: script)
+    expect played.exit_code == 0 and played.stdout.count(" (retired): ") == 3
+
+    result = run_command("simulate --devices 3 --enroll 1 --retire 4")
+    expect result.exit_code == 2
+      and result.stdout == ""
+      and result.stderr.contains("--retire is more")
+  })
+}
+
 test "options are checked" with scenarios {
   with_tool(() => {
     for option in [
@@ -55,6 +70,9 @@ test "options are checked" with scenarios {
       "--delay 0",
       "--loss 101",
       "--ticks -1",
+      "--enroll -1",
+      "--retire -1",
+      "--retire 4",
     ] {
       result = run_command("script {option}")
       expect result.exit_code == 2 and result.stdout == ""

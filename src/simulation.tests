@@ -1,3 +1,5 @@
+import ./scale { Scale }
+
 test "devices that differ, or still hold a tombstone, haven't converged" {
   var simulation = Simulation { plan: Plan { devices: 2 }, network: Network.new(2) }
   simulation.take_step(:pick(0, "veil"))
@@ -119,25 +121,19 @@ test "a refusal isn't an arrival, and ignores no stale pick" {
   expect simulation.summary()[3] == "stale picks: 0 ignored"
 }
 
-// These bounds only keep the test quick.
-type FewDevices = Int where 1 <= it <= 8
-type FewTicks = Size where it <= 400
-
-test "every made-up run converges" (plan: Plan, devices: FewDevices, ticks: FewTicks) {
-  expect Simulation.run(Plan { ..plan, devices, ticks }).has_converged()
+test "every made-up run converges" (plan: Plan, scale: Scale) {
+  expect Simulation.run(scale.apply_to(plan)).has_converged()
 }
 
-test "the summary's counts of messages are what their recipients saw" (
-  plan: Plan,
-  devices: FewDevices,
-  ticks: FewTicks,
-) {
-  short = Plan { ..plan, devices, ticks }
-  var network = Network.new(devices), arrivals = List<Int>()
+test "the summary's counts of messages are what their recipients saw" (plan: Plan, scale: Scale) {
+  short = scale.apply_to(plan)
+  var network = Network.new(short.devices), arrivals = List<Int>()
   short.for_each_step(step => {
     if step is :send(_, _) { arrivals.push(0) }
     if step is :deliver(id) | :repeat(id) {
-      if network.statuses[network.in_flight[id].to].is_reachable() { arrivals[id - 1] += 1 }
+      message = network.in_flight[id]
+      is_refused = network.devices[message.to].retired.has(message.from)
+      if network.statuses[message.to].is_reachable() and not is_refused { arrivals[id - 1] += 1 }
     }
 
     _ = step.run(edit network)
