@@ -29,15 +29,26 @@ pub proof fn no_pick_is_lost(network: Network, pick: Tag, photo: Photo) {
   }
 }
 
-// A device that has heard of everything holds just the picks that nobody has removed.
-pub proof fn catching_up_gives_the_right_picks(network: Network, id: DeviceId) {
-  require id < network.devices.size
+// Retiring others takes nothing from an enrolled device: its own changes always count, and it loses
+// no pick to a removal that doesn't.
+pub proof fn only_a_removal_that_counts_ends_a_pick(network: Network, id: DeviceId, tag: Tag) {
+  require network.is_enrolled(id)
+  claim if network.history.has(tag) and tag.device == id { network.counts(tag) }
 
   spec ledger = network.devices[id].ledger
-  claim if network.history.is_all_seen(ledger.seen) {
-    every pick: Tag {
-      ledger.picks.get(pick) == network.history.standing_photo(pick)
-    }
+  claim if ledger.seen.has(tag) and network.standing_photo(tag) is some(photo) {
+    ledger.picks.get(tag) == photo
+  }
+}
+
+// Once they've caught up, the enrolled devices hold just the picks that count, less those that a
+// removal that counts applies to.
+pub proof fn catching_up_gives_the_right_picks(network: Network, id: DeviceId) {
+  require network.is_enrolled(id)
+
+  spec ledger = network.devices[id].ledger
+  claim if every tag: Tag { not network.counts(tag) or ledger.seen.has(tag) } {
+    every pick: Tag { ledger.picks.get(pick) == network.standing_photo(pick) }
   }
 }
 
@@ -49,16 +60,34 @@ pub proof fn devices_that_have_caught_up_agree(network: Network, a: DeviceId, b:
   }
 }
 
-// Once any device has thrown a tombstone away, every device has seen the removal, and none holds a
-// pick that it removed.
+// Once any device has thrown a tombstone away, every enrolled device has seen the removal, whoever
+// has heard of that device, and none holds a pick that it removed.
 pub proof fn a_tombstone_outlives_its_picks(network: Network, id: DeviceId, removal: Tag) {
   require id < network.devices.size and network.history.removals.has(removal)
   require network.devices[id].ledger.seen.has(removal)
   require not network.devices[id].ledger.tombstones.has(removal)
-  claim every device in network.devices { device.ledger.seen.has(removal) }
+  claim every device in network.devices {
+    if network.is_enrolled(device.id) { device.ledger.seen.has(removal) }
+  }
+
   claim every device in network.devices {
     every pick: Tag {
-      if network.history.removes(removal, pick) { not device.ledger.picks.has(pick) }
+      if network.is_enrolled(device.id) and network.history.removes(removal, pick) {
+        not device.ledger.picks.has(pick)
+      }
+    }
+  }
+}
+
+// A device only keeps a tombstone for the sake of a peer that it has heard is enrolled, and hasn't
+// heard is retired.
+pub proof fn a_retired_device_holds_nothing_up(network: Network, id: DeviceId, removal: Tag) {
+  require id < network.devices.size
+
+  spec device = network.devices[id]
+  claim if device.ledger.tombstones.has(removal) {
+    any peer in 0..device.acks.size {
+      not device.retired.has(peer) and not device.knows(peer, removal)
     }
   }
 }

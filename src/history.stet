@@ -31,12 +31,6 @@ pub spec fn History.is_removed(self, seen: Version, pick: Tag) -> Bool {
   any removal: Tag { seen.has(removal) and @removes(removal, pick) }
 }
 
-pub spec fn History.is_all_seen(self, seen: Version) -> Bool {
-  every tag: Tag {
-    if @has(tag) { seen.has(tag) }
-  }
-}
-
 // The photo of a pick that was made, unless anyone at all has removed that pick.
 pub spec fn History.standing_photo(self, pick: Tag) -> Photo? {
   if any removal: Tag { @removes(removal, pick) } { none } else { @picks.get(pick) }
@@ -110,6 +104,7 @@ pub spec fn History.fits_device(self, device: Device, devices: [Device]) -> Bool
     and are_true(device.acks, devices)
     and device.id < device.acks.size
     and not device.retired.has(studio_id)
+    and not device.retired.has(device.id)
     and (device.id != studio_id or device.acks.size == devices.size)
 }
 
@@ -126,6 +121,7 @@ pub spec fn History.fits_message(self, message: Message, devices: [Device]) -> B
     and is_within(message.news.seen, devices[message.from].ledger.seen)
     and are_true(message.acks, devices)
     and not message.retired.has(studio_id)
+    and not message.retired.has(message.to)
     and every id in message.acks.size..devices.size {
       message.from != studio_id or is_within(message.news.seen, devices[id].ledger.seen)
     }

@@ -43,6 +43,13 @@ pub type Network {
   claim @history.fits(@devices)
   claim every _, message in @in_flight { @history.fits_message(message, @devices) }
 
+  // News of a retirement is always true, and the studio has all of it.
+  claim every device in @devices { are_retired(device.retired, @statuses) }
+  claim every _, message in @in_flight { are_retired(message.retired, @statuses) }
+  claim every id in 0..@statuses.size {
+    @statuses[id].is_retired == @devices[studio_id].retired.has(id)
+  }
+
   // No device keeps a tombstone for which it has every acknowledgment.
   claim every device in @devices {
     every removal: Tag {
@@ -91,10 +98,29 @@ spec fn nothing_returns(before: [Device], after: [Device]) -> Bool {
   }
 }
 
-// Each device has now heard all that each had heard before.
-pub spec fn has_spread(before: [Device], after: [Device]) -> Bool {
-  after.size == before.size
-    and every a in 0..before.size, b in 0..before.size { after[a].has_heard(before[b]) }
+spec fn are_retired(ids: Set<DeviceId>, statuses: [Status]) -> Bool {
+  every id: DeviceId {
+    if ids.has(id) { id < statuses.size and statuses[id].is_retired }
+  }
+}
+
+// Each enrolled device has now heard all that each had heard before, and no other change.
+pub spec fn has_spread(before: Network, after: Network) -> Bool {
+  takes_in_nothing(before, after)
+    and every a in 0..before.devices.size, b in 0..before.devices.size {
+      if before.is_enrolled(a) and before.is_enrolled(b) {
+        after.devices[a].has_heard(before.devices[b])
+      }
+    }
+}
+
+// No enrolled device has seen a change that didn't count before.
+pub spec fn takes_in_nothing(before: Network, after: Network) -> Bool {
+  after.devices.size == before.devices.size
+    and identical(after.statuses, before.statuses)
+    and every id in 0..before.devices.size, tag: Tag {
+      if before.is_enrolled(id) and after.devices[id].ledger.seen.has(tag) { before.counts(tag) }
+    }
 }
 
 pub spec fn Network.is_enrolled(self, id: Int) -> Bool {
@@ -116,8 +142,16 @@ pub spec fn Network.standing_photo(self, pick: Tag) -> Photo? {
   }
 }
 
+// Each enrolled device has seen every change that counts.
+pub spec fn Network.is_caught_up(self) -> Bool {
+  every id in 0..@devices.size, tag: Tag {
+    if @is_enrolled(id) and @counts(tag) { @devices[id].ledger.seen.has(tag) }
+  }
+}
+
+// Retired devices may be away.
 pub spec fn Network.is_all_reachable(self) -> Bool {
-  every status in @statuses { status.is_reachable() }
+  every status in @statuses { status.is_retired or status.is_reachable() }
 }
 
 // A retired device may keep its own for good.
@@ -127,19 +161,32 @@ pub spec fn Network.has_no_tombstones(self) -> Bool {
   }
 }
 
-// After one round every device has every change, and after a second it knows that the others do.
+// After one round every enrolled device has every change and all the studio's news, and after a
+// second it knows that the others have the changes.
 pub proof fn two_rounds_clear_the_tombstones(start: Network, middle: Network, end: Network) {
-  require has_spread(start.devices, middle.devices), has_spread(middle.devices, end.devices)
-  require identical(end.history, start.history)
-  claim end.has_no_tombstones()
+  require has_spread(start, middle), has_spread(middle, end)
+  claim end.has_no_tombstones() and end.is_caught_up() and takes_in_nothing(start, end)
 
-  prove every id in 0..end.devices.size { end.devices[id].ledger.tombstones.is_empty() } by {
+  prove every tag: Tag {
+    if middle.counts(tag) { start.counts(tag) }
+  }
+
+  prove every tag: Tag {
+    if end.counts(tag) { middle.counts(tag) }
+  }
+
+  prove every id in 0..end.devices.size {
+    if end.is_enrolled(id) { end.devices[id].ledger.tombstones.is_empty() }
+  } by {
     if end.devices[id].ledger.tombstones.entry_list().first() is some(entry) {
       spec removal = entry.key
-      prove end.devices[id].ledger.tombstones.has(removal) and start.history.has(removal)
-      prove every peer in 0..end.devices.size { end.devices[id].knows(peer, removal) } by {
-        // The peer got the removal from its maker in the first round, and said so in the second.
-        prove middle.devices[peer].has_heard(start.devices[removal.device])
+      prove end.devices[id].ledger.tombstones.has(removal) and start.counts(removal)
+      prove end.devices[id].has_heard(middle.devices[studio_id])
+      prove every peer in 0..end.devices.size {
+        if end.is_enrolled(peer) { end.devices[id].knows(peer, removal) }
+      } by {
+        // The peer got the removal in the first round, and said so in the second.
+        prove middle.devices[peer].ledger.seen.has(removal)
       }
     }
   }
@@ -362,13 +409,20 @@ pub fn Network.sync(edit self, a: DeviceId, b: DeviceId) {
 // are in flight stay there.
 pub fn Network.settle(edit self) {
   claim every a in 0..@devices.size, b in 0..@devices.size {
-    if @statuses[a].is_reachable() and @statuses[b].is_reachable() {
+    if @is_enrolled(a)
+        and @is_enrolled(b)
+        and @statuses[a].is_reachable()
+        and @statuses[b].is_reachable() {
       have_seen_the_same(@devices[a], @devices[b])
     }
   }
 
-  claim if (old self).is_all_reachable() {
-    @has_no_tombstones() and every device in @devices { @history.is_all_seen(device.ledger.seen) }
+  claim if (old self).is_all_reachable() { @has_no_tombstones() and @is_caught_up() }
+
+  // Retired devices neither tell nor hear anything.
+  claim takes_in_nothing(old self, self)
+  claim every id in 0..@devices.size {
+    @is_enrolled(id) or identical(@devices[id], (old @devices)[id])
   }
 
   hub = @statuses.find_where(status => status.can_settle()) else return
@@ -378,7 +432,7 @@ pub fn Network.settle(edit self) {
   @relay_through(hub)
   spec middle = self
   @relay_through(hub)
-  prove if start.is_all_reachable() { @has_no_tombstones() } by {
+  prove if start.is_all_reachable() { @has_no_tombstones() and @is_caught_up() } by {
     two_rounds_clear_the_tombstones(start, middle, self)
   }
 }
@@ -414,20 +468,25 @@ pub fn Network.restart(edit self, id: DeviceId) {
 fn Network.relay_through(edit self, hub: DeviceId) {
   require hub < @devices.size and @statuses[hub].can_settle()
   claim every id in 0..@devices.size {
-    if @statuses[id].is_reachable() {
+    if @statuses[id].can_settle() {
       have_seen_the_same(@devices[id], @devices[hub])
     } else {
       identical(@devices[id], (old @devices)[id])
     }
   }
 
-  claim if (old self).is_all_reachable() { has_spread(old @devices, @devices) }
+  claim if (old self).is_all_reachable() { has_spread(old self, self) }
+  claim takes_in_nothing(old self, self)
 
   spec start = @devices
   for id in 0..@devices.size {
     invariant @devices[hub].has_heard(start[hub]) and only_changes(hub, start, @devices)
+    invariant every tag: Tag {
+      if @devices[hub].ledger.seen.has(tag) { (old self).counts(tag) }
+    }
+
     invariant every done in 0..id {
-      if @statuses[done].is_reachable() { @devices[hub].has_heard(start[done]) }
+      if @statuses[done].can_settle() { @devices[hub].has_heard(start[done]) }
     }
 
     if id != hub and @statuses[id].can_settle() { @tell(id, hub) }
@@ -436,12 +495,16 @@ fn Network.relay_through(edit self, hub: DeviceId) {
   spec gathered = @devices[hub]
   for id in 0..@devices.size {
     invariant identical(@devices[hub], gathered)
+    invariant every other in 0..@devices.size {
+      @statuses[other].can_settle() or identical(@devices[other], start[other])
+    }
+
     invariant every done in 0..id {
-      if @statuses[done].is_reachable() { @devices[done].has_heard(gathered) }
+      if @statuses[done].can_settle() { @devices[done].has_heard(gathered) }
     }
 
     invariant every other in 0..@devices.size {
-      if @statuses[other].is_reachable() {
+      if @statuses[other].can_settle() {
         is_within(@devices[other].ledger.seen, @devices[hub].ledger.seen)
           and (other >= id or is_within(@devices[hub].ledger.seen, @devices[other].ledger.seen))
       }
@@ -453,6 +516,8 @@ fn Network.relay_through(edit self, hub: DeviceId) {
 
 fn Network.tell(edit self, from: DeviceId, to: DeviceId) {
   require from < @devices.size and to < @devices.size
+  proved require not @devices[from].retired.has(to) and not @devices[to].retired.has(from)
+  claim not @devices[to].retired.has(from)
   claim only_changes(to, old @devices, @devices)
   claim @devices[to].has_heard((old @devices)[from])
   claim every tag: Tag {
@@ -464,13 +529,15 @@ fn Network.tell(edit self, from: DeviceId, to: DeviceId) {
 }
 
 fn Network.message_between(self, from: DeviceId, to: DeviceId) -> Message {
-  claim @history.fits_message(result, @devices)
+  require to < @devices.size
+  claim @history.fits_message(result, @devices) and are_retired(result.retired, @statuses)
 
   @devices[from].message_for(to)
 }
 
 fn Network.hand_over(edit self, message: Message) {
   proved require @history.fits_message(message, @devices)
+    and are_retired(message.retired, @statuses)
 
   spec before = @devices
   @devices[message.to].receive(message)

@@ -1,7 +1,6 @@
 // Runs a made-up script without telling each step, and sums it up.
 import ./chaos { Plan }
 import ./device { Photo }
-import ./history { History }
 import ./network { MessageId, Network }
 import ./report { describe_network, tag_name }
 import ./script { Step }
@@ -17,21 +16,36 @@ pub type Simulation {
   picks: Map<Tag, Pick> = Map(),
   tally: Tally = Tally {},
 }
-  claim records(@picks, @network.history, @network.devices[studio_id].ledger.seen)
+  claim every tag: Tag {
+    if @picks.has(tag) {
+      @network.history.picks.get(tag) == @picks[tag].photo
+    } else {
+      not @network.history.picks.has(tag)
+        or @network.history.is_removed(@network.devices[studio_id].ledger.seen, tag)
+    }
+  }
+
+  claim every removal: Tag, tag: Tag {
+    if @picks.has(tag) {
+      lists(@picks, removal, tag) == @network.history.removes(removal, tag)
+    }
+  }
 
 data Pick { photo: Photo, removals: List<Tag> = [] }
 
-fn Pick.is_removed(self, seen: Version) -> Bool { @removals.any(removal => seen.has(removal)) }
+fn Pick.is_removed(self, seen: Version) -> Bool {
+  claim result == any removal: Tag { @removals.has(removal) and seen.has(removal) }
 
-spec fn records(picks: Map<Tag, Pick>, history: History, studio_seen: Version) -> Bool {
-  every tag: Tag {
-    if picks.get(tag) is some(pick) {
-      history.picks.get(tag) == pick.photo
-        and every removal: Tag { pick.removals.has(removal) == history.removes(removal, tag) }
-    } else {
-      not history.picks.has(tag) or history.is_removed(studio_seen, tag)
-    }
-  }
+  @removals.any(removal => seen.has(removal))
+}
+
+// Whether `picks` has that pick, and that removal of it.
+spec fn lists(picks: Map<Tag, Pick>, removal: Tag, tag: Tag) -> Bool {
+  picks.get(tag) is some(pick) and pick.removals.has(removal)
+}
+
+spec fn is_listed_in(picks: Map<Tag, Pick>, seen: Version, tag: Tag) -> Bool {
+  any removal: Tag { seen.has(removal) and lists(picks, removal, tag) }
 }
 
 data Tally {
@@ -67,6 +81,7 @@ pub fn Simulation.run(plan: Plan) -> Simulation {
 
 fn Simulation.take_step(edit self, step: Step) {
   stale_picks = @count_stale_picks(step)
+  spec before = self
   outcome = step.run(edit @network)
   match (step, outcome) {
     (:pick(_, photo), :tagged(tag)) => {
@@ -75,9 +90,33 @@ fn Simulation.take_step(edit self, step: Step) {
     }
     (:unpick(id, photo), :tagged(removal)) => {
       @tally.removals += 1
-      note_removal(edit @picks, removal, photo, @network.devices[id].ledger.seen)
-      studio_seen = @network.devices[studio_id].ledger.seen
-      @picks.retain((_, pick) => not pick.is_removed(studio_seen))
+      spec ledger = before.network.devices[id].ledger
+      seen = @network.devices[id].ledger.seen
+      prove every tag: Tag { seen.has(tag) == (ledger.seen.has(tag) or tag == removal) }
+      prove not before.network.history.has(removal)
+      prove every tag: Tag {
+        if @picks.has(tag) {
+          is_listed_in(@picks, seen, tag) == before.network.history.is_removed(ledger.seen, tag)
+        }
+      }
+
+      prove every tag: Tag {
+        if @picks.has(tag) {
+          @network.history.removes(removal, tag)
+            == (@picks[tag].photo == photo
+              and seen.has(tag)
+              and not is_listed_in(@picks, seen, tag))
+        }
+      }
+
+      note_removal(edit @picks, removal, photo, seen)
+      prove every other: Tag, tag: Tag {
+        if @picks.has(tag) {
+          lists(@picks, other, tag) == @network.history.removes(other, tag)
+        }
+      }
+
+      forget_removed(edit @picks, @network.devices[studio_id].ledger.seen)
     }
     (:deliver(id) | :repeat(id), :done) => {
       @tally.count_arrival(id)
@@ -96,11 +135,35 @@ fn Simulation.take_step(edit self, step: Step) {
 
 // A removal applies to the picks of its photo that its device had seen, and hadn't seen removed.
 fn note_removal(edit picks: Map<Tag, Pick>, removal: Tag, photo: Str, seen: Version) {
+  spec before = old picks
+  claim every tag: Tag {
+    picks.has(tag) == before.has(tag)
+      and (not picks.has(tag) or picks[tag].photo == before[tag].photo)
+  }
+
+  claim every other: Tag, tag: Tag {
+    lists(picks, other, tag)
+      == (lists(before, other, tag)
+        or (other == removal
+          and before.has(tag)
+          and before[tag].photo == photo
+          and seen.has(tag)
+          and not is_listed_in(before, seen, tag)))
+  }
+
   for tag, edit pick in picks {
     if pick.photo == photo and seen.has(tag) and not pick.is_removed(seen) {
       pick.removals.push(removal)
     }
   }
+}
+
+fn forget_removed(edit picks: Map<Tag, Pick>, seen: Version) {
+  claim every tag: Tag {
+    picks.get(tag) == if is_listed_in(old picks, seen, tag) { none } else { (old picks).get(tag) }
+  }
+
+  picks.retain((_, pick) => not pick.is_removed(seen))
 }
 
 fn Simulation.count_stale_picks(self, step: Step) -> Int {
@@ -110,14 +173,29 @@ fn Simulation.count_stale_picks(self, step: Step) -> Int {
 }
 
 fn Simulation.enrolled(self) -> List<DeviceId> {
+  claim every id: DeviceId { result.has(id) == @network.is_enrolled(id) }
+
   ids: List<DeviceId> = List.filled_by(@network.devices.size, id => id)
   ids.filter(id => not @network.statuses[id].is_retired)
 }
 
 // An enrolled device's change always counts, even if that device has somehow lost it.
 fn Simulation.counts(self, tag: Tag) -> Bool {
+  claim if @network.history.has(tag) { result == @network.counts(tag) }
+
   not @network.statuses[tag.device].is_retired
     or @enrolled().any(id => @network.devices[id].ledger.seen.has(tag))
+}
+
+fn Simulation.stands(self, tag: Tag) -> Bool {
+  require @picks.has(tag)
+  claim result == (@network.standing_photo(tag) is not none)
+
+  for removal in @picks[tag].removals {
+    if @counts(removal) { return false }
+  }
+
+  @counts(tag)
 }
 
 // The picks that every enrolled device should end up with.
@@ -126,9 +204,11 @@ fn Simulation.standing(self) -> Map<Tag, Photo> {
 
   var standing = Map<Tag, Photo>()
   for tag, pick in @picks {
-    if @counts(tag) and not pick.removals.any(removal => @counts(removal)) {
-      standing[tag] = pick.photo
+    invariant every done: Tag {
+      standing.get(done) == if _rest.has(done) { none } else { @network.standing_photo(done) }
     }
+
+    if @stands(tag) { standing[tag] = pick.photo }
   }
 
   standing
