@@ -359,6 +359,16 @@ pub fn Network.deliver_copy(edit self, id: MessageId) -> Delivery {
     identical(self, old self)
   }
 
+  // The recipient hears of just the enrollments and retirements that the message passes on.
+  claim if succeeds and result is :arrived and (old @in_flight).get(id) is some(message) {
+    every peer: DeviceId {
+      @devices[message.to].has_heard_of(peer)
+          == ((old @devices)[message.to].has_heard_of(peer) or peer < message.acks.size)
+        and @devices[message.to].retired.has(peer)
+          == ((old @devices)[message.to].retired.has(peer) or message.retired.has(peer))
+    }
+  }
+
   message = @in_flight.get(id) else fail Refusal.not_in_flight(id)
   if not @statuses[message.to].is_reachable() { return :lost }
   if @devices[message.to].refuses(message) { return :refused }
@@ -383,6 +393,9 @@ pub fn Network.sync(edit self, a: DeviceId, b: DeviceId) {
       and not (old @devices)[b].retired.has(a))
   claim if fails { identical(self, old self) }
   claim if succeeds { have_seen_the_same(@devices[a], @devices[b]) }
+  claim if succeeds {
+    @devices[a].has_heard((old @devices)[b]) and @devices[b].has_heard((old @devices)[a])
+  }
 
   // The two hear just what either had seen, and nobody else hears anything.
   spec before = old @devices
