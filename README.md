@@ -1,7 +1,8 @@
 # proofsync
 
 Sync rules for devices that pick favorite photos offline, with a simulated network to run them on.
-A pick beats a simultaneous removal, and a removed choice never comes back.
+A pick beats a simultaneous removal, and a removed choice never comes back. Devices can join
+partway through, and one that is lost can be retired.
 
 ## Running it
 
@@ -10,29 +11,46 @@ A pick beats a simultaneous removal, and a removed choice never comes back.
     tmp/main simulate --seed 7 --loss 40    # make up a run full of faults, and sum it up
     tmp/main script --seed 7 --loss 40 | tmp/main play    # the same run, step by step
 
-`tmp/main simulate --help` lists the options. A made-up run ends with every device coming back and
-catching up, and only then do the last delayed messages arrive. `simulate` then checks that every
-device holds just the picks that nobody removed, and no tombstones. If not, the run hasn't converged,
-and it names each pick that a device lacks or shouldn't have.
+`tmp/main simulate --help` lists the options. `--enroll N` and `--retire N` spread that many of each
+step over the run. A made-up run ends with every device coming back and the enrolled ones catching
+up, and only then do the last delayed messages arrive. `simulate` then checks that every enrolled
+device holds just the picks that the changes that count leave standing, and no tombstones. If not, the
+run hasn't converged, and it names each pick that a device lacks or shouldn't have.
 
 A script has one step on each line. Names are single words, and a word that begins with `#` starts a
 comment. With no file, `play` reads standard input, so you can type the steps.
 
 | Step | What happens |
 |-|-|
-| `devices NAME...` | Enrolls the devices. It comes first, and nobody can enroll later. |
+| `devices NAME...` | Enrolls the first devices. It comes first, and its first name is the photographer's device, the *studio*. |
+| `enroll NAME` | The studio, running and online, enrolls a newcomer, which starts with all that the studio holds and has heard. A name can never be used again. |
+| `retire DEVICE` | The studio, running but online or not, retires another device. |
 | `pick DEVICE PHOTO`, `unpick DEVICE PHOTO` | Someone changes their favorites, online or not. |
 | `send FROM TO` | Puts a message in flight, where it stays until a step names it. The first is number 1. |
-| `deliver N`, `lose N` | The message arrives, or never does. It's also lost if it finds its recipient offline or crashed. |
+| `deliver N`, `lose N` | The message arrives, or never does. It's also lost if it finds its recipient offline or crashed, and refused if the recipient has heard that its sender is retired. |
 | `repeat N` | A copy arrives, and the message stays in flight. |
 | `offline DEVICE`, `online DEVICE` | The device leaves the network, or comes back. |
 | `crash DEVICE`, `restart DEVICE` | The device stops, so nobody can pick on it, or starts again from its disk. |
 | `sync A B` | Two devices catch up with each other, with no faults. |
-| `settle` | So do all the devices that are running and online. |
+| `settle` | So do all the enrolled devices that are running and online. |
 | `show` | Prints the favorites, the tombstones and the messages in flight. |
 
 The exit code is 1 for a mistake in a script, such as a pick on a crashed device, or for a simulation
-that doesn't converge. It's 2 for a wrong option or a file that can't be read.
+that doesn't converge. It's 2 for a wrong option or a file that can't be read. Retiring more clients
+than a run ever has is a wrong option.
+
+## Joining, and losing a device
+
+Others hear of an enrollment or a retirement from any message whose sender had heard of it. They can
+send to a newcomer before that. A retired device doesn't know, and carries on. A device that hasn't
+heard treats it as usual. One that has heard refuses its messages, and it's a mistake for it to `send`
+to that device or `sync` with it. So a retired device's pick or removal *counts* just if it has reached
+a device that is still enrolled. An enrolled device's always counts.
+
+- A device that is wiped, or restored from a backup, must be retired, and enrolled under a new name.
+- The studio can't be retired or replaced.
+- Names are compared and printed byte for byte, so `Veil` isn't `veil`.
+- The number of devices has no limit but memory.
 
 ## How it works
 
@@ -47,18 +65,23 @@ The rules are in src/device.stet, which knows nothing of the simulation.
 - Those counts are also the acknowledgments. Every message has its sender's, and passes on all that
   the sender has heard from others, so clients who only ever meet the studio still lose their
   tombstones. A message leaves out the picks and tombstones that its recipient has acknowledged.
-- Picks, tombstones and acknowledgments are all on a device's disk, so a crash loses none of them.
+- A tombstone waits for the devices that its holder has heard are enrolled, and hasn't heard are
+  retired. That's safe for a newcomer, which starts as a copy of the studio: the studio either
+  acknowledged the removal before it made the copy, or its acknowledgment comes with the news.
+- Picks, tombstones, acknowledgments and news are all on a device's disk, so a crash loses none of them.
   The simulation assumes that a save is all or nothing, and that a disk is never lost or rolled back.
 
 It's made for tens of devices. With 30 devices and 5,000 photos, `simulate` takes up to a minute for a
 million ticks, and `play` takes about seven times as long to tell them. Memory grows with the cube of
-the number of devices: 500 take over 1 GB, and 800 over 5 GB.
+the number of devices: 500 take over 1 GB, and 800 over 5 GB. Nobody acknowledges a retired device's
+removals for long, so it piles up tombstones and slows a long run down: with `--enroll 3 --retire 3`,
+200,000 ticks take 4 seconds, and twice as many take four times as long.
 
 ## What's proved
 
-These hold for any number of devices, after any run of picks, removals, outages, crashes, and lost,
-late or repeated messages. They're in src/network.stet and src/guarantees.stet, unless another file
-is named.
+These hold for any number of devices, after any run of picks, removals, enrollments, retirements,
+outages, crashes, and lost, late or repeated messages. They're in src/network.stet and
+src/guarantees.stet, unless another file is named.
 
 - No tag is used twice.
 - Only a `pick` step makes a pick, and only an `unpick` step makes a removal. No crash, outage or
@@ -66,20 +89,29 @@ is named.
   the photo is a favorite there. For a script's steps, see `Step.run` in src/script.stet.
 - A device holds exactly the picks that it has heard of, less those that it has heard were removed.
   A removal applies only to the picks of that photo that its device held, so a simultaneous pick wins.
-  A pick that nobody has removed is always on the device that made it.
+  A pick that nobody has removed is always on the device that made it, and an enrolled device
+  never loses a pick to a removal that doesn't count.
 - A device hears of no change while it's offline or crashed, and a crash leaves its disk as it was.
 - Once a device has heard that a pick was removed, no step brings that pick back on that device.
   Nor does a tombstone come back once it has been thrown away.
 - Devices that have seen the same changes hold the same picks. After `sync` or `settle`, the devices
   that took part have seen the same changes. A `sync` passes on only what its two devices had seen,
   and to no other device.
-- No device throws a tombstone away until every device has seen that removal, and none keeps one for
-  which it has every acknowledgment. No device loses an acknowledgment, even in a crash.
-- If every device is running and online, `settle` leaves each with just the picks that nobody has
-  removed, and no tombstones. So do single messages along any route that takes in every device, there
-  and back twice with nothing else in between, even if some devices never meet (src/recovery.stet).
+- No device throws a tombstone away until every enrolled device has seen that removal, even a newcomer
+  that it hasn't heard of. It only keeps one while it lacks the acknowledgment of a device that it has
+  heard is enrolled and hasn't heard is retired.
+- A newcomer starts with the studio's picks, tombstones, acknowledgments and news, and each of the two
+  has the other's acknowledgment of all that. So it brings back no pick that the studio saw removed.
+- A message that arrives passes on just the enrollments and retirements that its sender had heard of.
+  No device loses that news or an acknowledgment, even in a crash.
+- Once a device has heard of a retirement, a message from the retired device changes nothing on it, and
+  the two can't `sync`. `settle` neither changes a retired device nor takes a change from one.
+- If every enrolled device is running and online, `settle` leaves each with no tombstones, and just the
+  picks that count, less those that a removal that counts applies to. So do single messages along any
+  route through all the enrolled devices and no others, there and back twice with nothing else in
+  between, even if some never meet (src/recovery.stet).
 - `simulate` only finds that a run has converged if it ended with just those picks and no tombstones
-  on every device, and otherwise it exits with 1 (src/simulation.stet and src/main.stet).
+  on every enrolled device, and otherwise it exits with 1 (src/simulation.stet and src/main.stet).
 
 The proofs cover steps that return. That device numbers are in range, and that counts don't overflow,
 is checked at run time. That a save is all or nothing, and that no disk is lost, is assumed.
@@ -87,9 +119,11 @@ is checked at run time. That a save is all or nothing, and that no disk is lost,
 ## What's only tested
 
 - Just when a tombstone goes, if messages travel in some other order or faults keep happening. Tests
-  compare one to six devices with a plain model that never forgets a change, and expect exactly its
-  picks and tombstones after every step.
-- That a made-up run has the delays and the rates of faults that its options ask for, and that its
-  last messages arrive after every tombstone is gone. That it converges is checked on every run of
-  `simulate`, but only at the end, and that check trusts each device's counts of what it has seen.
-- Reading scripts, that each of their other steps calls the right rule, and all that is printed.
+  compare one to eight devices with a plain model that never forgets a change, and expect exactly its
+  picks, tombstones and news after every step.
+- That a made-up run has the delays, rates of faults, enrollments and retirements that its options ask
+  for, and that its last messages arrive after the enrolled devices' tombstones are gone. That it
+  converges is checked on every run of `simulate`, but only at the end, and that check trusts each
+  device's counts of what it has seen.
+- Reading scripts, that no name is used twice, that each of the other steps calls the right rule, and
+  all that is printed, including the order of the news.
