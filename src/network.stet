@@ -512,6 +512,7 @@ fn Network.relay_through(edit self, hub: DeviceId) {
       @statuses[other].can_settle() or identical(@devices[other], start[other])
     }
 
+    // The hub passes on all that it gathered.
     invariant every done in 0..id {
       if @statuses[done].can_settle() { @devices[done].has_heard(gathered) }
     }

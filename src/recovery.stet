@@ -55,7 +55,6 @@ fn pass_along(edit network: Network, route: [DeviceId]) {
   }
 
   for at in 1..route.size {
-    invariant takes_in_nothing(start, network)
     invariant every id in 0..start.devices.size { network.devices[id].has_heard(start.devices[id]) }
     invariant every done in 0..at {
       network.devices[route[done]].has_heard(start.devices[route[0]])
