@@ -1,7 +1,13 @@
 # Notes
 
 ## Open questions
-None.
+- **May a redirected message bring more than its `send` line counted?** That line leaves out what the
+  first recipient had acknowledged. Another device that got only the rest would acknowledge picks and
+  removals that it never had, which breaks rules 2 to 4. The ticket doesn't mention this. For now the
+  message brings all that its sender held when it was sent, and that the new recipient lacks.
+- **Is it a mistake to redirect a message to its present recipient, if that one is retired?** The
+  ticket says both that this changes nothing, and that a retired DEVICE is a mistake. For now it's a
+  mistake.
 
 ## Rules that must always hold
 A device is *enrolled* from the `devices` line or its `enroll` step, until its `retire` step.
@@ -20,6 +26,9 @@ A device is *enrolled* from the `devices` line or its `enroll` step, until its `
    it,** even one that was sent before the retirement.
 7. **A retired device's pick or removal counts, everywhere, just if it has reached a device that is
    still enrolled.** An enrolled device's always counts.
+8. **A `redirect` changes no device, and no other message.**
+9. **After a `redirect`, the message can arrive only at its new recipient.**
+10. **A redirected message brings nothing that its sender did or heard after sending it.**
 
 ## Other rules
 - Picking a photo that is already a favorite is a new pick, and beats a simultaneous removal.
@@ -27,6 +36,7 @@ A device is *enrolled* from the `devices` line or its `enroll` step, until its `
 - A device that crashes while it's offline is still offline when it restarts.
 - Taking a device offline or online, or crashing or restarting it, is allowed when it's in that
   state already, and changes nothing.
+- A message can't be redirected to a retired device, even if its sender hasn't heard of the retirement.
 - `simulate` counts a message as lost if it never arrived, even because its recipient was away or
   refused it, and counts each arrival after a message's first as a repeat.
 - `simulate`'s counts of changes, messages, faults and tombstones take in the retired devices too.
