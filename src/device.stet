@@ -282,6 +282,8 @@ fn Device.discard_tombstones(edit self) {
       == ((old @ledger).buries(removal, pick) and @ledger.tombstones.has(removal))
   }
 
+  // Usually none can go, and filtering would copy them all.
+  if @ledger.tombstones.all((removal, _) => @is_waiting_for_anyone(removal)) { return }
   @ledger.tombstones = @ledger.tombstones.filter((removal, _) => @is_waiting_for_anyone(removal))
 }
 

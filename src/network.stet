@@ -372,7 +372,11 @@ pub fn Network.deliver_copy(edit self, id: MessageId) -> Delivery {
   message = @in_flight.get(id) else fail Refusal.not_in_flight(id)
   if not @statuses[message.to].is_reachable() { return :lost }
   if @devices[message.to].refuses(message) { return :refused }
-  @hand_over(message)
+
+  // Passing the message to `hand_over` would copy it, since it's a part of the network.
+  spec before = @devices
+  @devices[message.to].receive(message)
+  proof one_device_steps(@history, @history, message.to, before, @devices)
   :arrived
 }
 
