@@ -18,13 +18,14 @@ pub data Ledger {
   tombstones: Map<Tag, Tombstone>,
 }
 
-// A message stands alone, so it can be lost, repeated or overtaken by a later one.
+// A message stands alone, so it can be lost, repeated, redirected or overtaken by a later one.
 pub data Message {
   from: DeviceId,
   to: DeviceId,
 
-  // The sender's ledger, less the picks and tombstones that the recipient has acknowledged. Its
-  // `seen` is whole, and is the sender's own acknowledgment.
+  // The sender's ledger, less the picks that every device has acknowledged. Its `seen` is whole,
+  // and is the sender's own acknowledgment. Whoever gets it takes on all of `seen`, so leaving out
+  // what only `to` has acknowledged would give any other device gaps that nothing ever fills.
   news: Ledger,
 
   // Acknowledgments are passed on, so two devices needn't ever meet to get each other's. There is
@@ -52,6 +53,10 @@ pub type Device {
 pub fn Ledger.new() -> Ledger {
   Ledger { seen: Version.new(), picks: Map(), tombstones: Map() }
 }
+
+// Whether the sender knew that the recipient had seen that change, and so only included it in case
+// the message is redirected.
+pub fn Message.is_spare(self, tag: Tag) -> Bool { @acks.get(@to) is some(acked) and acked.has(tag) }
 
 pub fn Device.new(id: DeviceId, device_count: Size) -> Device {
   require id < device_count
@@ -185,24 +190,21 @@ pub fn Device.message_for(self, peer: DeviceId) -> Message {
   require not @retired.has(peer)
   claim result.from == @id and result.to == peer and identical(result.retired, @retired)
   claim identical(result.news.seen, @ledger.seen) and identical(result.acks, @acks)
+  claim identical(result.news.tombstones, @ledger.tombstones)
   claim every tag: Tag {
-    result.news.picks.get(tag) == if @has_ack(peer, tag) { none } else { @ledger.picks.get(tag) }
+    result.news.picks.get(tag)
+      == if @has_heard_of(peer) and @ledger.seen.has(tag) and @has_every_ack(tag) {
+        none
+      } else {
+        @ledger.picks.get(tag)
+      }
   }
 
-  claim every tag: Tag {
-    result.news.tombstones.has(tag) == (@ledger.tombstones.has(tag) and not @has_ack(peer, tag))
-  }
-
-  claim every removal: Tag, pick: Tag {
-    result.news.buries(removal, pick)
-      == (@ledger.buries(removal, pick) and not @has_ack(peer, removal))
-  }
-
-  acked = @acks.get(peer) else Version.new()
+  acked = if @has_heard_of(peer) { @acked_by_all() } else { Version.new() }
   news = Ledger {
     seen: @ledger.seen,
     picks: @ledger.picks.filter((tag, _) => not acked.has(tag)),
-    tombstones: @ledger.tombstones.filter((removal, _) => not acked.has(removal)),
+    tombstones: @ledger.tombstones,
   }
 
   Message { from: @id, to: peer, news, acks: @acks, retired: @retired }
@@ -212,8 +214,6 @@ pub fn Device.refuses(self, message: Message) -> Bool { @retired.has(message.fro
 
 pub fn Device.receive(edit self, message: Message) {
   require not @refuses(message)
-
-  // A message leaves out what its recipient has, so any other device would get gaps from it.
   require message.to == @id and message.from < message.acks.size
   spec before = old @ledger
   spec news = message.news
@@ -250,9 +250,11 @@ pub fn Device.receive(edit self, message: Message) {
   @discard_tombstones()
 }
 
-// The picks in a message that this device knows to have been removed, and so ignores.
+// The picks that a message offers this device, and that it knows to have been removed.
 pub fn Device.stale_picks(self, message: Message) -> Map<Tag, Photo> {
-  message.news.picks.filter((tag, _) => @ledger.seen.has(tag) and not @ledger.picks.has(tag))
+  message.news.picks.filter((tag, _) => {
+    not message.is_spare(tag) and @ledger.seen.has(tag) and not @ledger.picks.has(tag)
+  })
 }
 
 pub fn Device.has_heard_of(self, peer: DeviceId) -> Bool { peer < @acks.size }
@@ -270,6 +272,19 @@ fn Device.is_waiting_for_anyone(self, tag: Tag) -> Bool {
   }
 
   false
+}
+
+fn Device.acked_by_all(self) -> Version {
+  claim every tag: Tag {
+    result.has(tag) == (@ledger.seen.has(tag) and @has_every_ack(tag))
+  }
+
+  var common = @ledger.seen
+  for peer, acked in @acks {
+    if peer != @id and not @retired.has(peer) { common.keep_only(acked) }
+  }
+
+  common
 }
 
 fn Device.discard_tombstones(edit self) {

@@ -76,17 +76,34 @@ test "a repeated message changes nothing" {
   expect ben == before
 }
 
-test "a message leaves out what its recipient has acknowledged" {
-  var ann = Device.new(0, 3), ben = Device.new(1, 3)
+// The photos of a message's picks and of its tombstones, less those that are spare.
+fn offered(message: Message) -> (List<Photo>, List<Photo>) {
+  picks = message.news.picks.filter((tag, _) => not message.is_spare(tag))
+  tombstones = message.news.tombstones.filter((tag, _) => not message.is_spare(tag))
+  (picks.values(), tombstones.map((_, tombstone) => tombstone.photo))
+}
+
+test "what a message's recipient has acknowledged is spare, and is left out once all have" {
+  var ann = Device.new(0, 3), ben = Device.new(1, 3), cy = Device.new(2, 3)
   _ = ann.pick("veil")
   _ = ann.pick("cake")
   _ = ann.unpick("cake")
   tell(ann, edit ben)
   tell(ben, edit ann)
   _ = ann.pick("rings")
+  expect offered(ann.message_for(ben.id)) == (["rings"], [])
+  expect offered(ann.message_for(cy.id)) == (["veil", "rings"], ["cake"])
+  expect ann.message_for(ben.id).news == ann.ledger
+
+  if each(true, false) {
+    tell(ben, edit cy)
+    tell(cy, edit ann)
+  } else {
+    ann.retire(cy.id)
+  }
+
   expect ann.message_for(ben.id).news.picks.values() == ["rings"]
   expect ann.message_for(ben.id).news.tombstones.is_empty()
-  expect ann.message_for(2).news.tombstones.size == 1
 }
 
 test "a tombstone waits for a device that is away, and acknowledgments are passed on" {

@@ -108,16 +108,21 @@ pub spec fn History.fits_device(self, device: Device, devices: [Device]) -> Bool
     and (device.id != studio_id or device.acks.size == devices.size)
 }
 
-// A message may leave out only what its recipient has seen. That stays true however late it is,
-// because a device never forgets what it has seen.
+// The news leaves out only what the peer has seen. That stays true however late it arrives, because
+// a device never forgets what it has seen.
+spec fn History.leaves_no_gaps(self, news: Ledger, peer: Version) -> Bool {
+  (every pick: Tag { peer.has(pick) or @accounts_for(news, pick) })
+    and @keeps_tombstones(news, peer)
+}
+
+// A message has to suit every device that it could be redirected to.
 pub spec fn History.fits_message(self, message: Message, devices: [Device]) -> Bool {
   message.from < message.acks.size <= devices.size
     and message.to < devices.size
     and @backs(message.news)
-    and (every pick: Tag {
-      devices[message.to].ledger.seen.has(pick) or @accounts_for(message.news, pick)
+    and (every id in 0..devices.size {
+      message.retired.has(id) or @leaves_no_gaps(message.news, devices[id].ledger.seen)
     })
-    and @keeps_tombstones(message.news, devices[message.to].ledger.seen)
     and is_within(message.news.seen, devices[message.from].ledger.seen)
     and are_true(message.acks, devices)
     and not message.retired.has(studio_id)

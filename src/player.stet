@@ -130,9 +130,11 @@ fn Stage.headline(self, step: Step, outcome: Outcome, ends: (DeviceId, DeviceId)
     :unpick(id, photo) => "{roster.name(id)} unpicks {photo}{@as_tag(outcome)}"
     :send(from, to) => {
       id = @network.sent_count
-      news = @network.in_flight[id].news
-      picks = news.picks.size.with_noun("pick", "picks")
-      tombstones = news.tombstones.size.with_noun("tombstone", "tombstones")
+      message = @network.in_flight[id]
+      pick_count = message.news.picks.count((tag, _) => not message.is_spare(tag))
+      tombstone_count = message.news.tombstones.count((tag, _) => not message.is_spare(tag))
+      picks = pick_count.with_noun("pick", "picks")
+      tombstones = tombstone_count.with_noun("tombstone", "tombstones")
       "{roster.name(from)} sends message {id} to {roster.name(to)}, with {picks} and {tombstones}"
     }
     :deliver(id) => "message {id} {@arrival(outcome, ends)}"

@@ -400,3 +400,21 @@ test "a retired device's pick stops counting when all that it reached are retire
     "  tablet (retired): veil",
   ]
 }
+
+test "what the recipient had acknowledged is neither counted as sent, nor told as ignored" {
+  script = """
+    devices studio ann ben
+    pick ann veil
+    pick ann cake
+    unpick ann cake
+    sync ann ben
+    send ann ben
+    unpick ben veil
+    deliver 1
+    """
+  expect transcript(script).lines().last_items(3) == [
+    "ann sends message 1 to ben, with 0 picks and 0 tombstones",
+    "ben unpicks veil (ben:1)",
+    "message 1 reaches ben",
+  ]
+}

@@ -43,3 +43,10 @@ pub fn Version.add_all(edit self, other: Version) {
   @counts.grow_to(other.counts.size, 0)
   for device, count in other.counts { @counts[device] = max(@counts[device], count) }
 }
+
+pub fn Version.keep_only(edit self, other: Version) {
+  claim every tag: Tag { @has(tag) == ((old self).has(tag) and other.has(tag)) }
+
+  @counts.truncate(other.counts.size)
+  for device, edit count in @counts { count = min(count, other.counts[device]) }
+}

@@ -24,3 +24,14 @@ test "a union has the longer run of each device's changes" (a: List<SmallId>, b:
     expect union.count(device) == max(a.count(id => id == device), b.count(id => id == device))
   }
 }
+
+test "an overlap has the shorter run of each device's changes" (
+  a: List<SmallId>,
+  b: List<SmallId>,
+) {
+  var overlap = version_after(a)
+  overlap.keep_only(version_after(b))
+  for device in 0..4 {
+    expect overlap.count(device) == min(a.count(id => id == device), b.count(id => id == device))
+  }
+}
