@@ -29,6 +29,7 @@ comment. With no file, `play` reads standard input, so you can type the steps.
 | `send FROM TO` | Puts a message in flight, where it stays until a step names it. The first is number 1. |
 | `deliver N`, `lose N` | The message arrives, or never does. It's also lost if it finds its recipient offline or crashed, and refused if the recipient has heard that its sender is retired. |
 | `repeat N` | A copy arrives, and the message stays in flight. |
+| `redirect N DEVICE` | The message now goes to DEVICE, and keeps its number and its sender. No device needs to be running or online. DEVICE can't be retired, or be the sender. |
 | `offline DEVICE`, `online DEVICE` | The device leaves the network, or comes back. |
 | `crash DEVICE`, `restart DEVICE` | The device stops, so nobody can pick on it, or starts again from its disk. |
 | `sync A B` | Two devices catch up with each other, with no faults. |

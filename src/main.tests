@@ -172,3 +172,28 @@ test "a used name and a sync with a retired device are mistakes" with scenarios 
     }
   })
 }
+
+test "a redirect to the sender, to a retired device or too late is a mistake" with scenarios {
+  (steps, told, mistake) = each(
+    (
+      "send ann ben\nredirect 1 ann\n",
+      "ann sends message 1 to ben, with 0 picks and 0 tombstones\n",
+      "line 3: a message can't go back to its sender, ann",
+    ),
+    (
+      "send ann studio\nretire ben\nredirect 1 ben\n",
+      "ann sends message 1 to studio, with 0 picks and 0 tombstones\nstudio retires ben\n",
+      "line 4: ben is retired",
+    ),
+    (
+      "send ann ben\nredirect 1 studio\nlose 1\nredirect 1 ben\n",
+      "ann sends message 1 to ben, with 0 picks and 0 tombstones\n"
+        + "message 1 from ann now goes to studio\nmessage 1 is lost\n",
+      "line 5: message 1 isn't in flight",
+    ),
+  )
+  with_tool(() => {
+    expect run_command("play", input: "devices studio ann ben\n{steps}")
+      == CommandResult { exit_code: 1, stdout: told, stderr: "proofsync: {mistake}\n" }
+  })
+}

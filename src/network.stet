@@ -1,5 +1,5 @@
 // The devices and the messages between them. The caller decides what happens next, so any
-// message can be lost, repeated, or held back for as long as it likes.
+// message can be lost, repeated, redirected, or held back for as long as it likes.
 import ./device { Device, Message, Photo }
 import ./history {
   History, Removal, empty_history, have_seen_the_same, is_within, one_device_steps,
@@ -26,6 +26,8 @@ pub type Refusal =
   | retiring_the_studio
   | already_retired(DeviceId)
   | heard_retired(by: DeviceId, peer: DeviceId)
+  | redirecting_to_retired(DeviceId)
+  | redirecting_to_sender(DeviceId)
 
 // What became of a message, or of a copy of one.
 pub type Delivery = arrived | lost | refused
@@ -333,6 +335,16 @@ pub fn Network.send(edit self, from: DeviceId, to: DeviceId) -> MessageId {
   @sent_count += 1
   @in_flight[@sent_count] = @message_between(from, to)
   @sent_count
+}
+
+// The network does this by itself, so it doesn't matter who is away, or who has heard what.
+pub fn Network.redirect(edit self, id: MessageId, to: DeviceId) {
+  require to < @devices.size
+
+  edit message = @in_flight.get(id) else fail Refusal.not_in_flight(id)
+  if @statuses[to].is_retired { fail Refusal.redirecting_to_retired(to) }
+  if to == message.from { fail Refusal.redirecting_to_sender(to) }
+  message.to = to
 }
 
 // A copy of the message arrives, and the message stays in flight until it's dropped. The copy is

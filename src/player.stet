@@ -140,6 +140,8 @@ fn Stage.headline(self, step: Step, outcome: Outcome, ends: (DeviceId, DeviceId)
     :deliver(id) => "message {id} {@arrival(outcome, ends)}"
     :repeat(id) => "a copy of message {id} {@arrival(outcome, ends)}"
     :lose(id) => "message {id} is lost"
+    :redirect(id, to) =>
+      "message {id} from {roster.name(@network.in_flight[id].from)} now goes to {roster.name(to)}"
     :offline(id) => "{roster.name(id)} goes offline"
     :online(id) => "{roster.name(id)} comes online"
     :crash(id) => "{roster.name(id)} crashes"
@@ -172,5 +174,7 @@ fn Stage.explain(self, refusal: Refusal) -> Text {
     :retiring_the_studio => "{@roster.name(studio_id)} is the studio, which can't be retired"
     :already_retired(id) => "{@roster.name(id)} is retired already"
     :heard_retired(by, peer) => "{@roster.name(by)} has heard that {@roster.name(peer)} is retired"
+    :redirecting_to_retired(id) => "{@roster.name(id)} is retired"
+    :redirecting_to_sender(id) => "a message can't go back to its sender, {@roster.name(id)}"
   }
 }

@@ -85,6 +85,10 @@ test "a step that can't happen is a mistake in the script" {
     ("retire ben\nenroll cy\nsend cy ben", "cy has heard that ben is retired"),
     ("send ann ann", "a device can't send to itself"),
     ("send ann ben\ndeliver 1\ndeliver 1", "message 1 isn't in flight"),
+    ("redirect 1 ben", "message 1 isn't in flight"),
+    ("send ann ben\nredirect 1 zoe", "zoe isn't enrolled"),
+    ("send ann ben\nretire ben\nredirect 1 ben", "ben is retired"),
+    ("enroll cy\nsend ben ann\nretire cy\nredirect 1 cy", "cy is retired"),
   )
   expect transcript("devices ann ben\n{steps}") fails Mistake { message }
 }
@@ -417,4 +421,162 @@ test "what the recipient had acknowledged is neither counted as sent, nor told a
     "ben unpicks veil (ben:1)",
     "message 1 reaches ben",
   ]
+}
+
+test "a message to a retired phone can go to a newcomer that its sender hasn't heard of" {
+  script = """
+    devices studio phone ben
+    pick ben veil
+    pick ben cake
+    send ben phone
+    offline ben
+    retire phone
+    enroll tablet
+    redirect 1 tablet
+    show
+    deliver 1
+    show
+    """
+  expect transcript(script) == """
+    ben picks veil (ben:1)
+    ben picks cake (ben:2)
+    ben sends message 1 to phone, with 2 picks and 0 tombstones
+    ben goes offline
+    studio retires phone
+    studio enrolls tablet
+    message 1 from ben now goes to tablet
+    the state is now:
+      studio: no favorites
+      phone (retired): no favorites
+      ben (offline): cake, veil
+      tablet: no favorites
+      message 1 is in flight from ben to tablet
+    message 1 reaches tablet
+      tablet gains cake
+      tablet gains veil
+    the state is now:
+      studio: no favorites
+      phone (retired): no favorites
+      ben (offline): cake, veil
+      tablet: cake, veil
+    """
+}
+
+test "a redirect needs nobody there, moves one message, and brings no later pick" {
+  script = """
+    devices studio ann ben
+    pick studio veil
+    send studio ann
+    send studio ann
+    pick studio cake
+    crash studio
+    offline ann
+    redirect 1 ben
+    deliver 1
+    show
+    """
+  expect transcript(script) == """
+    studio picks veil (studio:1)
+    studio sends message 1 to ann, with 1 pick and 0 tombstones
+    studio sends message 2 to ann, with 1 pick and 0 tombstones
+    studio picks cake (studio:2)
+    studio crashes
+    ann goes offline
+    message 1 from studio now goes to ben
+    message 1 reaches ben
+      ben gains veil
+    the state is now:
+      studio (crashed): cake, veil
+      ann (offline): no favorites
+      ben: veil
+      message 2 is in flight from studio to ann
+    """
+}
+
+test "a message can be redirected again and again" {
+  script = """
+    devices studio ann ben cy
+    pick ann rings
+    send ann ben
+    redirect 1 ben
+    repeat 1
+    redirect 1 cy
+    offline cy
+    repeat 1
+    redirect 1 studio
+    deliver 1
+    show
+    """
+  expect transcript(script) == """
+    ann picks rings (ann:1)
+    ann sends message 1 to ben, with 1 pick and 0 tombstones
+    message 1 from ann now goes to ben
+    a copy of message 1 reaches ben
+      ben gains rings
+    message 1 from ann now goes to cy
+    cy goes offline
+    a copy of message 1 is lost, since cy is away
+    message 1 from ann now goes to studio
+    message 1 reaches studio
+      studio gains rings
+    the state is now:
+      studio: rings
+      ann: rings
+      ben: rings
+      cy (offline): no favorites
+    """
+}
+
+test "a redirected message brings its tombstones" {
+  script = """
+    devices studio ann ben
+    pick ann veil
+    settle
+    unpick ann veil
+    send ann studio
+    redirect 1 ben
+    deliver 1
+    show
+    """
+  expect transcript(script) == """
+    ann picks veil (ann:1)
+    the reachable devices catch up
+      studio gains veil
+      ben gains veil
+    ann unpicks veil (ann:2)
+    ann sends message 1 to studio, with 0 picks and 1 tombstone
+    message 1 from ann now goes to ben
+    message 1 reaches ben
+      ben loses veil
+      ben stores tombstone ann:2
+    the state is now:
+      studio: veil
+      ann: no favorites
+        tombstone ann:2 for veil waits for studio, ben
+      ben: no favorites
+        tombstone ann:2 for veil waits for studio
+    """
+}
+
+test "only a new recipient that has heard of its sender's retirement refuses a message" {
+  script = """
+    devices studio ann tablet
+    pick tablet veil
+    send tablet ann
+    retire tablet
+    redirect 1 studio
+    repeat 1
+    redirect 1 ann
+    deliver 1
+    """
+  expect transcript(script) == """
+    tablet picks veil (tablet:1)
+    tablet sends message 1 to ann, with 1 pick and 0 tombstones
+    studio retires tablet
+    message 1 from tablet now goes to studio
+    a copy of message 1 is refused, since tablet is retired
+    message 1 from tablet now goes to ann
+    message 1 reaches ann
+      ann gains veil
+    """
 }

@@ -13,6 +13,7 @@ pub type Step =
   | deliver(MessageId)
   | repeat(MessageId)
   | lose(MessageId)
+  | redirect(MessageId, to: DeviceId)
   | offline(DeviceId)
   | online(DeviceId)
   | crash(DeviceId)
@@ -30,6 +31,7 @@ table Usage | operands: Str {
   deliver   | " MESSAGE"
   repeat    | " MESSAGE"
   lose      | " MESSAGE"
+  redirect  | " MESSAGE DEVICE"
   offline   | " DEVICE"
   online    | " DEVICE"
   crash     | " DEVICE"
@@ -94,6 +96,7 @@ pub fn Step.parse(words: [Str], roster: Roster) -> Step {
     ["deliver", message] => :deliver(parse_message_id(message))
     ["repeat", message] => :repeat(parse_message_id(message))
     ["lose", message] => :lose(parse_message_id(message))
+    ["redirect", message, to] => :redirect(parse_message_id(message), roster.id(to))
     ["offline", device] => :offline(roster.id(device))
     ["online", device] => :online(roster.id(device))
     ["crash", device] => :crash(roster.id(device))
@@ -126,6 +129,7 @@ pub fn Step.line(self, roster: Roster) -> Text {
     :deliver(message) => "deliver {message}"
     :repeat(message) => "repeat {message}"
     :lose(message) => "lose {message}"
+    :redirect(message, to) => "redirect {message} {roster.name(to)}"
     :offline(device) => "offline {roster.name(device)}"
     :online(device) => "online {roster.name(device)}"
     :crash(device) => "crash {roster.name(device)}"
@@ -184,6 +188,7 @@ pub fn Step.run(self, edit network: Network) -> Outcome {
       }
     }
     :lose(message) => network.drop(message)
+    :redirect(message, to) => network.redirect(message, to)
     :offline(device) => network.set_online(device, false)
     :online(device) => network.set_online(device, true)
     :crash(device) => network.crash(device)
