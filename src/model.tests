@@ -21,6 +21,7 @@ type Event =
   | send(Id, Id)
   | arrive(u8)
   | lose(u8)
+  | redirect(u8, Id)
   | set_online(Id, Bool)
   | crash(Id)
   | restart(Id)
@@ -137,6 +138,7 @@ fn Event.among(self, size: DeviceCount) -> Event {
     :pick(id, shot) => :pick(id % size, shot)
     :unpick(id, shot) => :unpick(id % size, shot)
     :send(from, to) => :send(from % size, to % size)
+    :redirect(at, to) => :redirect(at, to % size)
     :set_online(id, is_online) => :set_online(id % size, is_online)
     :crash(id) => :crash(id % size)
     :restart(id) => :restart(id % size)
@@ -176,6 +178,17 @@ fn run_both(edit model: Model, edit network: Network, event: Event) {
     }
     :lose(at) => if model.letters.size > 0 {
       network.drop(model.letters.remove(Int(at) % model.letters.size).id)
+    }
+    :redirect(at, to) => if model.letters.size > 0 {
+      edit letter = model.letters[Int(at) % model.letters.size]
+      if model.retired.has(to) {
+        expect network.redirect(letter.id, to) fails :redirecting_to_retired(_)
+      } else if to == letter.from {
+        expect network.redirect(letter.id, to) fails :redirecting_to_sender(_)
+      } else {
+        letter.to = to
+        network.redirect(letter.id, to)
+      }
     }
     :set_online(id, is_online) => {
       if is_online { model.offline.swap_remove(id) } else { model.offline.add(id) }
@@ -276,10 +289,10 @@ test "any events leave the devices as the model has them" (size: FirstCount, eve
 // enough for tombstones to be thrown away while old messages are still in flight.
 test "so do long runs" (size: FirstCount, seed: u32) {
   var rng = random.new(seed), model = Model.new(size), network = Network.new(size)
-  for _ in 0..200 {
+  for _ in 0..230 {
     id = rng.below(model.size)
     shot = Shot.all[rng.below(Shot.all.size)]
-    event: Event = match rng.below(23) {
+    event: Event = match rng.below(26) {
       0..=1 => :pick(id, shot)
       2..=3 => :unpick(id, shot)
       4..=8 => :send(id, rng.below(model.size))
@@ -289,6 +302,7 @@ test "so do long runs" (size: FirstCount, seed: u32) {
       18 => if rng.chance(0.2) { :settle } else { :sync(id, rng.below(model.size)) }
       19 => if rng.chance(0.2) { :enroll } else { :send(0, id) }
       20 => if rng.chance(0.2) { :retire(id) } else { :send(id, 0) }
+      21..=23 => :redirect(u8(rng.below(256)), id)
       else => if rng.chance(0.2) { :crash(id) } else { :restart(id) }
     }
 

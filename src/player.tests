@@ -580,3 +580,77 @@ test "only a new recipient that has heard of its sender's retirement refuses a m
       ann gains veil
     """
 }
+
+test "a redirected message brings what its first recipient had, as it was when it was sent" {
+  script = """
+    devices studio phone ben
+    pick ben veil
+    sync ben phone
+    pick ben cake
+    send ben phone
+    unpick ben veil
+    pick ben rings
+    retire phone
+    enroll tablet
+    sync ben studio
+    redirect 1 tablet
+    deliver 1
+    settle
+    """
+  told = transcript(script).lines()
+  expect told.has("ben sends message 1 to phone, with 1 pick and 0 tombstones")
+  expect told.last_items(9) == [
+    "message 1 from ben now goes to tablet",
+    "message 1 reaches tablet",
+    "  tablet gains cake",
+    "  tablet gains veil",
+    "the reachable devices catch up",
+    "  studio discards tombstone ben:3",
+    "  ben discards tombstone ben:3",
+    "  tablet gains rings",
+    "  tablet loses veil",
+  ]
+}
+
+test "a redirected message brings the removals that its first recipient had" {
+  script = """
+    devices studio ann ben
+    pick ann veil
+    settle
+    unpick ann veil
+    sync ann studio
+    send ann studio
+    redirect 1 ben
+    deliver 1
+    settle
+    show
+    """
+  expect transcript(script).lines().last_items(11) == [
+    "ann sends message 1 to studio, with 0 picks and 0 tombstones",
+    "message 1 from ann now goes to ben",
+    "message 1 reaches ben",
+    "  ben loses veil",
+    "the reachable devices catch up",
+    "  studio discards tombstone ann:2",
+    "  ann discards tombstone ann:2",
+    "the state is now:",
+    "  studio: no favorites",
+    "  ann: no favorites",
+    "  ben: no favorites",
+  ]
+}
+
+test "an old message that is redirected to a newcomer brings nothing back" {
+  script = """
+    devices studio ann ben
+    pick ann veil
+    send ann ben
+    unpick ann veil
+    settle
+    enroll cy
+    redirect 1 cy
+    deliver 1
+    """
+  expect transcript(script).lines().last_items(2)
+    == ["message 1 reaches cy", "  cy ignores pick ann:1 of veil, which was removed"]
+}
