@@ -83,6 +83,15 @@ pub type Network {
     every id in 0..old @devices.size { @devices[id].has_heard((old @devices)[id]) }
   }
 
+  // No other step touches a message that stays in flight, and no number is used again. So a message
+  // gains nothing after it's sent, and goes where it was last directed.
+  claim every id, _ in @in_flight { id <= @sent_count }
+  claim every method except [redirect] {
+    @sent_count >= old @sent_count and every id, message in @in_flight {
+      id > old @sent_count or identical((old @in_flight).get(id), message)
+    }
+  }
+
   claim every method except [enroll] { @devices.size == old @devices.size }
   claim every method except [enroll, retire, set_online, crash, restart] {
     identical(@statuses, old @statuses)
@@ -340,6 +349,20 @@ pub fn Network.send(edit self, from: DeviceId, to: DeviceId) -> MessageId {
 // The network does this by itself, so it doesn't matter who is away, or who has heard what.
 pub fn Network.redirect(edit self, id: MessageId, to: DeviceId) {
   require to < @devices.size
+  spec before = old self
+  claim succeeds
+    == (before.in_flight.get(id) is some(sent) and sent.from != to and before.is_enrolled(to))
+  claim if fails { identical(self, before) }
+
+  // Only this message changes, and only its address, so it still holds just what was sent.
+  claim identical(self, Network { ..before, in_flight: @in_flight })
+  claim every other: MessageId {
+    other == id or identical(@in_flight.get(other), before.in_flight.get(other))
+  }
+
+  claim if succeeds {
+    @in_flight.has(id) and identical(@in_flight[id], Message { ..before.in_flight[id], to })
+  }
 
   edit message = @in_flight.get(id) else fail Refusal.not_in_flight(id)
   if @statuses[to].is_retired { fail Refusal.redirecting_to_retired(to) }
