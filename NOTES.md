@@ -37,6 +37,8 @@ A device is *enrolled* from the `devices` line or its `enroll` step, until its `
 - Taking a device offline or online, or crashing or restarting it, is allowed when it's in that
   state already, and changes nothing.
 - A message can't be redirected to a retired device, even if its sender hasn't heard of the retirement.
+- A device is only said to ignore a removed pick if the sender lacked its acknowledgment of that pick.
+  A newcomer that gets a redirected message isn't said to ignore those that the message left out.
 - `simulate` counts a message as lost if it never arrived, even because its recipient was away or
   refused it, and counts each arrival after a message's first as a repeat.
 - `simulate`'s counts of changes, messages, faults and tombstones take in the retired devices too.

@@ -65,7 +65,10 @@ The rules are in src/device.stet, which knows nothing of the simulation.
   is gone.
 - Those counts are also the acknowledgments. Every message has its sender's, and passes on all that
   the sender has heard from others, so clients who only ever meet the studio still lose their
-  tombstones. A message leaves out the picks and tombstones that its recipient has acknowledged.
+  tombstones.
+- A message leaves out the picks that every device has acknowledged, and has all else that its sender
+  holds, so it can be redirected to any enrolled device. `send` only counts the picks and tombstones
+  that the recipient hasn't acknowledged, so a redirected message may bring more than `send` said.
 - A tombstone waits for the devices that its holder has heard are enrolled, and hasn't heard are
   retired. That's safe for a newcomer, which starts as a copy of the studio: the studio either
   acknowledged the removal before it made the copy, or its acknowledgment comes with the news.
@@ -76,12 +79,13 @@ It's made for tens of devices. With 30 devices and 5,000 photos, `simulate` take
 million ticks, and `play` takes about seven times as long to tell them. Memory grows with the cube of
 the number of devices: 500 take over 1 GB, and 800 over 5 GB. Nobody acknowledges a retired device's
 removals for long, so it piles up tombstones and slows a long run down: with `--enroll 3 --retire 3`,
-200,000 ticks take 4 seconds, and twice as many take four times as long.
+200,000 ticks take 3 seconds, and twice as many take four times as long. While one device lags behind,
+each message in flight holds what it lacks: 2,000 messages at once, with 3,000 such picks, take 700 MB.
 
 ## What's proved
 
 These hold for any number of devices, after any run of picks, removals, enrollments, retirements,
-outages, crashes, and lost, late or repeated messages. They're in src/network.stet and
+outages, crashes, and lost, late, repeated or redirected messages. They're in src/network.stet and
 src/guarantees.stet, unless another file is named.
 
 - No tag is used twice.
@@ -105,6 +109,10 @@ src/guarantees.stet, unless another file is named.
   has the other's acknowledgment of all that. So it brings back no pick that the studio saw removed.
 - A message that arrives passes on just the enrollments and retirements that its sender had heard of.
   No device loses that news or an acknowledgment, even in a crash.
+- A `redirect` succeeds just if the message is in flight, and the device is enrolled and isn't its
+  sender. It changes that message's recipient, and no device, other message or other part of that one.
+- No other step alters a message in flight, and one that arrives changes only its present recipient.
+  That device has then seen just what it had before, and what the sender had seen when it sent it.
 - Once a device has heard of a retirement, a message from the retired device changes nothing on it, and
   the two can't `sync`. `settle` neither changes a retired device nor takes a change from one.
 - If every enrolled device is running and online, `settle` leaves each with no tombstones, and just the
