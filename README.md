@@ -86,7 +86,8 @@ each message in flight holds what it lacks: 2,000 messages at once, with 3,000 s
 
 These hold for any number of devices, after any run of picks, removals, enrollments, retirements,
 outages, crashes, and lost, late, repeated or redirected messages. They're in src/network.stet and
-src/guarantees.stet, unless another file is named.
+src/guarantees.stet, unless another file is named. A *change* is a pick or a removal, and *news* is
+word of an enrollment or a retirement.
 
 - No tag is used twice.
 - Only a `pick` step makes a pick, and only an `unpick` step makes a removal. No crash, outage or
@@ -94,8 +95,7 @@ src/guarantees.stet, unless another file is named.
   the photo is a favorite there. For a script's steps, see `Step.run` in src/script.stet.
 - A device holds exactly the picks that it has heard of, less those that it has heard were removed.
   A removal applies only to the picks of that photo that its device held, so a simultaneous pick wins.
-  A pick that nobody has removed is always on the device that made it, and an enrolled device
-  never loses a pick to a removal that doesn't count.
+  A pick that nobody has removed is always on the device that made it.
 - A device hears of no change while it's offline or crashed, and a crash leaves its disk as it was.
 - Once a device has heard that a pick was removed, no step brings that pick back on that device.
   Nor does a tombstone come back once it has been thrown away.
@@ -110,16 +110,20 @@ src/guarantees.stet, unless another file is named.
 - A message that arrives passes on just the enrollments and retirements that its sender had heard of.
   No device loses that news or an acknowledgment, even in a crash.
 - A `redirect` succeeds just if the message is in flight, and the device is enrolled and isn't its
-  sender. It changes that message's recipient, and no device, other message or other part of that one.
-- No other step alters a message in flight, and one that arrives changes only its present recipient.
-  That device has then seen just what it had before, and what the sender had seen when it sent it.
+  sender. It changes that message's recipient, and nothing else.
+- While a message is in flight, only `redirect` alters it.
+- A message that arrives affects only its present recipient, which hears of just the changes that the
+  sender had seen when it sent the message.
 - Once a device has heard of a retirement, a message from the retired device changes nothing on it, and
-  the two can't `sync`. `settle` neither changes a retired device nor takes a change from one.
+  the two can't `sync`. `settle` neither changes a retired device nor takes a change from one. But a
+  retired device can still pass changes, even new removals, to a device that hasn't heard. Any that
+  reach an enrolled device count.
 - If every enrolled device is running and online, `settle` leaves each with no tombstones, and just the
-  picks that count, less those that a removal that counts applies to. So do single messages along any
-  route through all the enrolled devices and no others, there and back twice with nothing else in
-  between, even if some never meet (src/recovery.stet).
-- `simulate` only finds that a run has converged if it ended with just those picks and no tombstones
+  *right picks*: those that count, less those that a removal that counts applies to.
+- Single messages do the same, even if some devices never meet. They have to pass along a route through
+  all the enrolled devices and no others, there and back twice, with no other step in between
+  (src/recovery.stet).
+- `simulate` only finds that a run has converged if it ended with the right picks and no tombstones
   on every enrolled device, and otherwise it exits with 1 (src/simulation.stet and src/main.stet).
 
 The proofs cover steps that return. That device numbers are in range, and that counts don't overflow,
@@ -134,5 +138,6 @@ is checked at run time. That a save is all or nothing, and that no disk is lost,
   for, and that its last messages arrive after the enrolled devices' tombstones are gone. That it
   converges is checked on every run of `simulate`, but only at the end, and that check trusts each
   device's counts of what it has seen.
-- Reading scripts, that no name is used twice, that each of the other steps calls the right rule, and
-  all that is printed, including the order of the news.
+- That a message stays in flight until `deliver` or `lose` names it, and is gone after that.
+- That each step of a script, other than `pick` and `unpick`, calls the right one of the proved rules.
+- Reading scripts, that no name is used twice, and all that is printed, including the order of the news.
