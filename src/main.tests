@@ -197,3 +197,22 @@ test "a redirect to the sender, to a retired device or too late is a mistake" wi
       == CommandResult { exit_code: 1, stdout: told, stderr: "proofsync: {mistake}\n" }
   })
 }
+
+test "a proof's number that stands apart from its name is a mistake" with scenarios {
+  (steps, told, mistake) = each(
+    (
+      "pick ann veil\npick ann IMG #12\npick ann IMG #13\nshow\n",
+      "ann picks veil (ann:1)\n",
+      "line 3: a photo's name is one word, so #12 can't follow IMG",
+    ),
+    (
+      "pick ann IMG\nunpick ann IMG\t#7b # the blurred one\nshow\n",
+      "ann picks IMG (ann:1)\n",
+      "line 3: a photo's name is one word, so #7b can't follow IMG",
+    ),
+  )
+  with_tool(() => {
+    expect run_command("play", input: "devices studio ann\n{steps}")
+      == CommandResult { exit_code: 1, stdout: told, stderr: "proofsync: {mistake}\n" }
+  })
+}

@@ -654,3 +654,26 @@ test "an old message that is redirected to a newcomer brings nothing back" {
   expect transcript(script).lines().last_items(2)
     == ["message 1 reaches cy", "  cy ignores pick ann:1 of veil, which was removed"]
 }
+
+test "a number can be part of a photo's name, or of a comment" {
+  script = """
+    devices studio ann
+    #1 the first evening
+    pick ann IMG#12
+    pick ann IMG#13 # 13 is #1 so far
+    pick ann veil #best
+    unpick ann IMG#12 #
+    send ann studio #1
+    deliver 1
+    """
+  expect transcript(script) == """
+    ann picks IMG#12 (ann:1)
+    ann picks IMG#13 (ann:2)
+    ann picks veil (ann:3)
+    ann unpicks IMG#12 (ann:4)
+    ann sends message 1 to studio, with 2 picks and 1 tombstone
+    message 1 reaches studio
+      studio gains IMG#13
+      studio gains veil
+    """
+}
