@@ -677,3 +677,44 @@ test "a number can be part of a photo's name, or of a comment" {
       studio gains veil
     """
 }
+
+type Blank = space | tab | several
+
+fn Blank.text(self) -> Str {
+  match self {
+    :space => " "
+    :tab => "\t"
+    :several => " \t  "
+  }
+}
+
+// Made of what a name, a number or a comment can be made of, and of digits from other scripts.
+type Piece = Int where 0 <= it < 10
+const pieces: List<Text> = ["#", "#", "#", "0", "7", "9", "/", ":", "IMG", "٣"]
+
+fn word_of(first: Piece, rest: [Piece]) -> Text {
+  pieces[first] + rest.map(at => pieces[at]).join("")
+}
+
+test "a pick or a removal is of the whole name that was typed, or is refused" (
+  name: List<Piece>,
+  next: (Piece, List<Piece>),
+  blank: Blank,
+) {
+  verb = each("pick", "unpick")
+  photo = "a{word_of(8, name)}"
+  word = word_of(next.0, next.1)
+  var player = Player.new()
+  for line in ["devices ann", "pick ann {photo}"] { _ = player.play(line) }
+
+  line = [verb, "ann", photo, word, each("", "#1", "# more")].join(blank.text())
+  if any digit in 0..10 { word.starts_with("#{digit}") } {
+    expect player.play(line) fails Mistake {
+      message: "a photo's name is one word, so {word} can't follow {photo}",
+    }
+  } else if word.starts_with("#") {
+    expect player.play(line) == ["ann {verb}s {photo} (ann:2)"]
+  } else {
+    expect player.play(line) fails Mistake { message: "expected {verb} DEVICE PHOTO" }
+  }
+}

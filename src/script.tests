@@ -41,3 +41,9 @@ test "a mistake says what's wrong" {
   number = each("-1", "one", "9000000000000000000", "99999999999999999999")
   expect mistake_in("deliver {number}") == "{number} isn't a message number"
 }
+
+test "after any other step, a number starts a comment" {
+  usage = each(Usage.all.filter(usage => usage is not :pick | :unpick))
+  expect words_of("{usage.name}{usage.operands} #12") == words_of("{usage.name}{usage.operands}")
+  expect words_of("devices ann ben #12") == ["devices", "ann", "ben"]
+}
