@@ -1,13 +1,7 @@
 # Notes
 
 ## Open questions
-- **May a redirected message bring more than its `send` line counted?** That line leaves out what the
-  first recipient had acknowledged. Another device that got only the rest would acknowledge picks and
-  removals that it never had, which breaks rules 2 to 4. The ticket doesn't mention this. For now the
-  message brings all that its sender held when it was sent, and that the new recipient lacks.
-- **Is it a mistake to redirect a message to its present recipient, if that one is retired?** The
-  ticket says both that this changes nothing, and that a retired DEVICE is a mistake. For now it's a
-  mistake.
+None.
 
 ## Rules that must always hold
 A device is *enrolled* from the `devices` line or its `enroll` step, until its `retire` step.
@@ -29,6 +23,7 @@ A device is *enrolled* from the `devices` line or its `enroll` step, until its `
 8. **A `redirect` changes no device, and no other message.**
 9. **After a `redirect`, the message can arrive only at its new recipient.**
 10. **A redirected message brings nothing that its sender did or heard after sending it.**
+11. **A pick or a removal is never applied to a name that was cut short before a `#` and a digit.**
 
 ## Other rules
 - Picking a photo that is already a favorite is a new pick, and beats a simultaneous removal.
@@ -36,7 +31,8 @@ A device is *enrolled* from the `devices` line or its `enroll` step, until its `
 - A device that crashes while it's offline is still offline when it restarts.
 - Taking a device offline or online, or crashing or restarting it, is allowed when it's in that
   state already, and changes nothing.
-- A message can't be redirected to a retired device, even if its sender hasn't heard of the retirement.
+- A message can't be redirected to a retired device, even if its sender hasn't heard of the retirement,
+  or it's the present recipient.
 - A device is only said to ignore a removed pick if the sender lacked its acknowledgment of that pick.
   A newcomer that gets a redirected message isn't said to ignore those that the message left out.
 - `simulate` counts a message as lost if it never arrived, even because its recipient was away or
