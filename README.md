@@ -18,6 +18,8 @@ device holds just the picks that the changes that count leave standing, and no t
 run hasn't converged, and it names each pick that a device lacks or shouldn't have.
 
 A script has one step on each line. Names are single words, and a word that begins with `#` starts a
+comment. But on a `pick` or `unpick` line, it's a mistake if the word right after the photo begins with
+`#` and a digit from 0 to 9, as in `pick ann IMG #12`. Write `IMG#12` for a name, or `IMG # 12` for a
 comment. With no file, `play` reads standard input, so you can type the steps.
 
 | Step | What happens |

@@ -46,10 +46,16 @@ pub data Mistake { message: Text }
 // The names of all the devices so far. A name's position is its device's id.
 pub type Roster { names: Set<Text> }
 
-// A comment starts at a word that begins with #.
+// A comment starts at a word that begins with #. But in `pick ann IMG #12`, nobody can tell a
+// comment from the rest of the photo's name, so that's a mistake.
 pub fn words_of(line: Str) -> List<Str> {
   var words = line.words().list()
-  if words.find_where(word => word.starts_with("#")) is some(at) { words.truncate(at) }
+  at = words.find_where(word => word.starts_with("#")) else return words
+  if words[..at] is ["pick" | "unpick", _, photo] and words[at].bytes is ['#', '0'..='9', ..] {
+    fail Mistake { message: "a photo's name is one word, so {words[at]} can't follow {photo}" }
+  }
+
+  words.truncate(at)
   words
 }
 
