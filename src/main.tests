@@ -120,6 +120,30 @@ test "a seed gives the run that it always has" with scenarios {
   })
 }
 
+test "a run that retired a device only speaks for the enrolled ones" with scenarios {
+  with_tool(() => {
+    expect run_command("simulate --retire 1").stdout.lines()[..6] == [
+      "changes:     381 picked, 212 removed",
+      "messages:    1238 sent, 660 lost, 38 repeated",
+      "devices:     13 crashed, 50 went offline",
+      "stale picks: 358 ignored",
+      "tombstones:  at most 49 on one device",
+      "All enrolled devices agree on 10 favorites, and have no tombstones left.",
+    ]
+    expect run_command("simulate --enroll 2 --ticks 300 --photos 3").stdout.lines() == [
+      "changes:     58 picked, 39 removed",
+      "messages:    271 sent, 68 lost, 15 repeated",
+      "devices:     2 crashed, 4 went offline",
+      "stale picks: 114 ignored",
+      "tombstones:  at most 14 on one device",
+      "All devices agree on 3 favorites, and no tombstones are left.",
+      "  IMG_0001",
+      "  IMG_0002",
+      "  IMG_0003",
+    ]
+  })
+}
+
 test "a used name and a sync with a retired device are mistakes" with scenarios {
   with_tool(() => {
     reused = """
