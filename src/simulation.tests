@@ -80,6 +80,8 @@ test "a retired device's changes count just if they have reached one that is sti
   start: List<Step> = [:pick(0, "veil"), :settle, :retire(2), :unpick(2, "veil"), :pick(2, "cake")]
   simulation = after_steps(start + ending + [Step.settle])
   expect simulation.has_converged() and simulation.standing().values() == favorites
+  expect simulation.summary()[5]
+    == "All enrolled devices agree on 1 favorite, and have no tombstones left."
 }
 
 test "a pick stays removed if either of two removals counts" {
@@ -123,6 +125,28 @@ test "a refusal isn't an arrival, and ignores no stale pick" {
 
 test "every made-up run converges" (plan: Plan, scale: Scale) {
   expect Simulation.run(scale.apply_to(plan)).has_converged()
+}
+
+test "the summary's verdict is true of each device that it speaks for" (plan: Plan, scale: Scale) {
+  short = scale.apply_to(plan)
+  simulation = Simulation.run(short)
+  verdict = simulation.summary()[5]
+  favorites = simulation.summary()[6..].map(line => "{line.trim()}")
+  for id, device in simulation.network.devices {
+    if verdict.starts_with("All enrolled") and simulation.network.statuses[id].is_retired {
+      continue
+    }
+
+    expect device.favorites() == favorites and device.ledger.tombstones.is_empty()
+  }
+
+  count = if favorites.size == 1 { "1 favorite" } else { "{favorites.size} favorites" }
+  expect verdict
+    == if short.retire == 0 {
+      "All devices agree on {count}, and no tombstones are left."
+    } else {
+      "All enrolled devices agree on {count}, and have no tombstones left."
+    }
 }
 
 test "the summary's counts of messages are what their recipients saw" (plan: Plan, scale: Scale) {
