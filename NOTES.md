@@ -38,7 +38,7 @@ A device is *enrolled* from the `devices` line or its `enroll` step, until its `
 - `simulate` counts a message as lost if it never arrived, even because its recipient was away or
   refused it, and counts each arrival after a message's first as a repeat.
 - `simulate`'s counts of changes, messages, faults and tombstones take in the retired devices too.
-  Its "All devices agree" is about the enrolled ones.
+  If it has retired any, its verdict says that it's about the enrolled ones.
 - A made-up run spaces its enrollments evenly, and its retirements too. If the studio is away when
   one is due, it comes back for it. A retirement waits while there is no client to retire.
 - Newcomers in a made-up run carry on the numbering: `client4`, `client5` and so on.

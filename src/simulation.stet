@@ -246,9 +246,13 @@ pub fn Simulation.summary(self) -> List<Text> {
   }
 
   favorites = @network.devices[studio_id].favorites()
-  lines.push(
-    "All devices agree on {favorites.size.with_noun("favorite", "favorites")}, and no tombstones are left."
-  )
+  count = favorites.size.with_noun("favorite", "favorites")
+  if @network.statuses.any(status => status.is_retired) {
+    lines.push("All enrolled devices agree on {count}, and have no tombstones left.")
+  } else {
+    lines.push("All devices agree on {count}, and no tombstones are left.")
+  }
+
   for photo in favorites { lines.push("  {photo}") }
   lines
 }

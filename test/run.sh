@@ -29,7 +29,7 @@ tail -n 4 told | cmp - expected
 
 # Half of 40 devices join partway through, and half are retired.
 "$PROGRAM" simulate --devices 20 --enroll 20 --retire 20 --photos 500 --ticks 20000 > summary
-grep -q '^All devices agree' summary
+grep -q '^All enrolled devices agree' summary
 
 # The tablet is lost. Retiring it frees 3,000 tombstones, and 20,000 later removals leave none.
 {
