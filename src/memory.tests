@@ -37,3 +37,33 @@ test "so do 2,000 messages after 3,000 picks" {
   script += ["online ben", "redirect 1000 ben", "deliver 1000"]
   expect gains(play_within(100 * megabyte, script)) == 3000
 }
+
+// What each client in turn does to the next of 2,000 photos, which all the devices start with.
+table Change | steps: Str {
+  pick_again | "pick CLIENT PHOTO"
+  remove     | "unpick CLIENT PHOTO"
+  replace    | "unpick CLIENT PHOTO,pick CLIENT PHOTO_edited"
+}
+
+test "a message in flight takes under 20 KB, whatever has changed and whoever lacks it" {
+  set_time_limit(120s)
+  change = each(Change.all)
+  clients = List.filled_by(each(1, 8), at => "client{at}")
+  var script: List<Text> = ["devices studio ben {clients.join(" ")}"]
+  for n in 0..2000 { script.push("pick studio IMG_{n}") }
+  script += ["settle", "offline ben"]
+  for n in 0..2000 {
+    client = clients[n % clients.size]
+    for step in change.steps.split(',') {
+      script.push(step.replace("CLIENT", client).replace("PHOTO", "IMG_{n}"))
+    }
+
+    script += ["sync {client} studio", "send {client} studio"]
+  }
+
+  script += ["online ben", "redirect 1000 ben", "deliver 1000"]
+  told = play_within(2000 * 20_000, script)
+  expect gains(told) == if change is :replace { 1000 } else { 0 }
+  expect told.count(line => line.starts_with("  ben loses "))
+    == if change is :pick_again { 0 } else { 1000 }
+}
