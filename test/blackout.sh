@@ -24,3 +24,11 @@ All devices agree on 11 favorites, and no tombstones are left.
 END
 printf '  IMG_%04d\n' 1 2 3 4 5 6 8 9 10 11 12 >> expected
 cmp summary expected
+
+# Changes pile up whenever a device goes unacknowledged, whether its messages are lost or it's retired,
+# and whether they fall on one photo or on many.
+for cause in "--loss 100" "--retire 3" "--enroll 3 --retire 3 --loss 100"; do
+  for photos in 1 12 5000; do
+    simulate 10 $cause --photos $photos --ticks 250000
+  done
+done
