@@ -1,4 +1,5 @@
 // The sync rules that each device follows. Nothing here knows about the simulated network.
+import ./tag_map { TagMap }
 import ./version { DeviceId, Tag, Version, studio_id }
 
 pub type Photo = Text
@@ -15,7 +16,7 @@ pub data Ledger {
   picks: Map<Tag, Photo>,
 
   // Each is under the tag of its removal.
-  tombstones: Map<Tag, Tombstone>,
+  tombstones: TagMap<Tombstone>,
 }
 
 // A message stands alone, so it can be lost, repeated, redirected or overtaken by a later one.
@@ -51,12 +52,12 @@ pub type Device {
 }
 
 pub fn Ledger.new() -> Ledger {
-  Ledger { seen: Version.new(), picks: Map(), tombstones: Map() }
+  Ledger { seen: Version.new(), picks: Map(), tombstones: TagMap.new() }
 }
 
-// Whether the sender knew that the recipient had seen that change, and so only included it in case
-// the message is redirected.
-pub fn Message.is_spare(self, tag: Tag) -> Bool { @acks.get(@to) is some(acked) and acked.has(tag) }
+// The changes that the sender knew the recipient had seen, and so only included in case the message
+// is redirected.
+pub fn Message.spare(self) -> Version { @acks.get(@to) else Version.new() }
 
 pub fn Device.new(id: DeviceId, device_count: Size) -> Device {
   require id < device_count
@@ -252,8 +253,9 @@ pub fn Device.receive(edit self, message: Message) {
 
 // The picks that a message offers this device, and that it knows to have been removed.
 pub fn Device.stale_picks(self, message: Message) -> Map<Tag, Photo> {
+  spare = message.spare()
   message.news.picks.filter((tag, _) => {
-    not message.is_spare(tag) and @ledger.seen.has(tag) and not @ledger.picks.has(tag)
+    not spare.has(tag) and @ledger.seen.has(tag) and not @ledger.picks.has(tag)
   })
 }
 
@@ -262,16 +264,6 @@ pub fn Device.has_heard_of(self, peer: DeviceId) -> Bool { peer < @acks.size }
 // Whether this device still needs that peer's acknowledgment of a change.
 pub fn Device.is_waiting_for(self, peer: DeviceId, tag: Tag) -> Bool {
   peer != @id and @has_heard_of(peer) and not @acks[peer].has(tag) and not @retired.has(peer)
-}
-
-fn Device.is_waiting_for_anyone(self, tag: Tag) -> Bool {
-  claim result == not @has_every_ack(tag)
-
-  for peer in 0..@acks.size {
-    if @is_waiting_for(peer, tag) { return true }
-  }
-
-  false
 }
 
 fn Device.acked_by_all(self) -> Version {
@@ -297,9 +289,7 @@ fn Device.discard_tombstones(edit self) {
       == ((old @ledger).buries(removal, pick) and @ledger.tombstones.has(removal))
   }
 
-  // Usually none can go, and filtering would copy them all.
-  if @ledger.tombstones.all((removal, _) => @is_waiting_for_anyone(removal)) { return }
-  @ledger.tombstones = @ledger.tombstones.filter((removal, _) => @is_waiting_for_anyone(removal))
+  if not @ledger.tombstones.is_empty() { @ledger.tombstones.remove_all(@acked_by_all()) }
 }
 
 // Only takes the changes that this ledger has never seen. A pick that it has seen and no longer
@@ -343,7 +333,8 @@ fn Ledger.take_new_tombstones(edit self, news: Ledger) {
 
   claim @has_tombstones_from(before, news)
 
-  for removal, tombstone in news.tombstones {
+  unseen = news.tombstones.beyond(@seen)
+  for removal, tombstone in unseen {
     invariant identical(@seen, before.seen)
     invariant every tag: Tag {
       @picks.get(tag) == before.picks.get(tag)
@@ -370,7 +361,7 @@ fn Ledger.take_new_tombstones(edit self, news: Ledger) {
         }
     }
 
-    if not @seen.has(removal) { @bury(removal, tombstone) }
+    @bury(removal, tombstone)
   }
 }
 
@@ -389,7 +380,7 @@ fn Ledger.bury(edit self, removal: Tag, take tombstone: Tombstone) {
   }
 
   for tag in tombstone.tags { @picks.swap_remove(tag) }
-  @tombstones[removal] = tombstone
+  @tombstones.put(removal, tombstone)
 }
 
 fn Ledger.tags_of(self, photo: Str) -> Set<Tag> {

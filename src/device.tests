@@ -14,7 +14,7 @@ test "a tombstone names the photo's tags and no others" {
   _ = ann.pick("cake")
   second = ann.pick("veil")
   removal = ann.unpick("veil") else panic("veil was a favorite")
-  expect ann.ledger.tombstones[removal]
+  expect ann.ledger.tombstones.get(removal)
     == Tombstone { photo: "veil", tags: Set.of([first, second]) }
   expect ann.favorites() == ["cake"]
 }
@@ -78,8 +78,8 @@ test "a repeated message changes nothing" {
 
 // The photos of a message's picks and of its tombstones, less those that are spare.
 fn offered(message: Message) -> (List<Photo>, List<Photo>) {
-  picks = message.news.picks.filter((tag, _) => not message.is_spare(tag))
-  tombstones = message.news.tombstones.filter((tag, _) => not message.is_spare(tag))
+  picks = message.news.picks.filter((tag, _) => not message.spare().has(tag))
+  tombstones = message.news.tombstones.beyond(message.spare())
   (picks.values(), tombstones.map((_, tombstone) => tombstone.photo))
 }
 

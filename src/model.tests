@@ -246,7 +246,8 @@ fn expect_alike(model: Model, network: Network, id: Id) {
     }
   }
 
-  expect Map.of_pairs(device.ledger.tombstones.map((tag, held) => (tag, held.photo))) == tombstones
+  expect Map.of_pairs(device.ledger.tombstones.to_map().map((tag, held) => (tag, held.photo)))
+    == tombstones
 }
 
 // Everyone comes back, and messages pass up and down a chain of the enrolled devices, in which only

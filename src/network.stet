@@ -189,7 +189,7 @@ pub proof fn two_rounds_clear_the_tombstones(start: Network, middle: Network, en
   prove every id in 0..end.devices.size {
     if end.is_enrolled(id) { end.devices[id].ledger.tombstones.is_empty() }
   } by {
-    if end.devices[id].ledger.tombstones.entry_list().first() is some(entry) {
+    if end.devices[id].ledger.tombstones.to_map().entry_list().first() is some(entry) {
       spec removal = entry.key
       prove end.devices[id].ledger.tombstones.has(removal) and start.counts(removal)
       prove end.devices[id].has_heard(middle.devices[studio_id])

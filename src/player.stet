@@ -131,8 +131,9 @@ fn Stage.headline(self, step: Step, outcome: Outcome, ends: (DeviceId, DeviceId)
     :send(from, to) => {
       id = @network.sent_count
       message = @network.in_flight[id]
-      pick_count = message.news.picks.count((tag, _) => not message.is_spare(tag))
-      tombstone_count = message.news.tombstones.count((tag, _) => not message.is_spare(tag))
+      spare = message.spare()
+      pick_count = message.news.picks.count((tag, _) => not spare.has(tag))
+      tombstone_count = message.news.tombstones.count_beyond(spare)
       picks = pick_count.with_noun("pick", "picks")
       tombstones = tombstone_count.with_noun("tombstone", "tombstones")
       "{roster.name(from)} sends message {id} to {roster.name(to)}, with {picks} and {tombstones}"

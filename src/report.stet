@@ -33,7 +33,7 @@ pub fn describe_network(network: Network, roster: Roster) -> List<Text> {
 }
 
 fn describe_tombstones(device: Device, roster: Roster) -> List<Text> {
-  device.ledger.tombstones.map((removal, tombstone) => {
+  device.ledger.tombstones.to_map().map((removal, tombstone) => {
     var awaited = List<Text>()
     for peer in 0..roster.size() {
       if device.is_waiting_for(peer, removal) { awaited.push(roster.name(peer)) }
@@ -50,12 +50,12 @@ pub fn describe_changes(name: Str, before: Ledger, after: Ledger, roster: Roster
   has = Set.of(after.picks.values())
   for photo in has.difference(had).into_list().sorted() { lines.push("  {name} gains {photo}") }
   for photo in had.difference(has).into_list().sorted() { lines.push("  {name} loses {photo}") }
-  for removal, _ in after.tombstones {
+  for removal, _ in after.tombstones.to_map() {
     if before.tombstones.has(removal) { continue }
     lines.push("  {name} stores tombstone {tag_name(removal, roster)}")
   }
 
-  for removal, _ in before.tombstones {
+  for removal, _ in before.tombstones.to_map() {
     if after.tombstones.has(removal) { continue }
     lines.push("  {name} discards tombstone {tag_name(removal, roster)}")
   }

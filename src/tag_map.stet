@@ -112,4 +112,18 @@ pub fn TagMap.filter_beyond(self, seen: Version, keep: fn(Tag) -> Bool) -> Map<T
 
 pub fn TagMap.beyond(self, seen: Version) -> Map<Tag, V> { @filter_beyond(seen, _ => true) }
 
+pub fn TagMap.count_beyond(self, seen: Version) -> Int {
+  var count = 0
+  for last, page in @pages {
+    if seen.has(last) { continue }
+    count += if lacks_page(seen, last) {
+      page.size
+    } else {
+      page.count((tag, _) => not seen.has(tag))
+    }
+  }
+
+  count
+}
+
 pub fn TagMap.to_map(self) -> Map<Tag, V> { @beyond(Version.new()) }

@@ -58,6 +58,7 @@ test "a TagMap and its earlier copies hold what plain maps do, in the same order
 
     unseen = expected.filter((tag, _) => not seen.has(tag))
     expect kept.beyond(seen).entry_list() == unseen.entry_list()
+    expect kept.count_beyond(seen) == unseen.size
     expect kept.filter_beyond(seen, tag => tag.number % 2 == 0).keys()
       == unseen.keys().filter(tag => tag.number % 2 == 0)
   }
