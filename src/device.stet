@@ -1,4 +1,5 @@
 // The sync rules that each device follows. Nothing here knows about the simulated network.
+import ./pick_index { PickIndex }
 import ./tag_map { TagMap }
 import ./version { DeviceId, Tag, Version, studio_id }
 
@@ -8,12 +9,13 @@ pub type Photo = Text
 // touch a pick that was made elsewhere meanwhile.
 pub data Tombstone { photo: Photo, tags: Set<Tag> }
 
+// A copy shares its picks and tombstones with the original, so it's cheap to make and to keep.
 pub data Ledger {
   // Every pick and removal that the device has heard of, including those it no longer stores.
   seen: Version,
 
   // The picks that haven't been removed. A photo is a favorite while it has at least one.
-  picks: Map<Tag, Photo>,
+  picks: TagMap<Photo>,
 
   // Each is under the tag of its removal.
   tombstones: TagMap<Tombstone>,
@@ -24,10 +26,13 @@ pub data Message {
   from: DeviceId,
   to: DeviceId,
 
-  // The sender's ledger, less the picks that every device has acknowledged. Its `seen` is whole,
-  // and is the sender's own acknowledgment. Whoever gets it takes on all of `seen`, so leaving out
-  // what only `to` has acknowledged would give any other device gaps that nothing ever fills.
+  // The sender's ledger, which may lack picks that are `settled`. Its `seen` is whole, and is the
+  // sender's own acknowledgment. Whoever gets it takes on all of `seen`, so leaving out what only
+  // `to` has acknowledged would give any other device gaps that nothing ever fills.
   news: Ledger,
+
+  // The changes that every device has acknowledged, which the message offers to nobody.
+  settled: Version,
 
   // Acknowledgments are passed on, so two devices needn't ever meet to get each other's. There is
   // one for each device that the sender has heard of, so this is also the news of enrollments.
@@ -42,6 +47,7 @@ pub data Message {
 pub type Device {
   pub readonly id: DeviceId,
   pub readonly ledger: Ledger,
+  pub readonly index: PickIndex = PickIndex.new(),
 
   // For each device that this one has heard of, the changes that it's known to have seen. The
   // studio gives out ids in order, so those devices are always the first so many.
@@ -52,12 +58,12 @@ pub type Device {
 }
 
 pub fn Ledger.new() -> Ledger {
-  Ledger { seen: Version.new(), picks: Map(), tombstones: TagMap.new() }
+  Ledger { seen: Version.new(), picks: TagMap.new(), tombstones: TagMap.new() }
 }
 
 // The changes that the sender knew the recipient had seen, and so only included in case the message
 // is redirected.
-pub fn Message.spare(self) -> Version { @acks.get(@to) else Version.new() }
+pub fn Message.spare(self) -> Version { @acks.get(@to) else @settled }
 
 pub fn Device.new(id: DeviceId, device_count: Size) -> Device {
   require id < device_count
@@ -73,10 +79,13 @@ pub fn Device.new(id: DeviceId, device_count: Size) -> Device {
 
 // In order of name.
 pub fn Device.favorites(self) -> List<Photo> {
-  claim every _, photo in @ledger.picks { result.has(photo) }
-  claim every photo in result { @ledger.picks.values().has(photo) }
+  claim every tag: Tag {
+    if @ledger.picks.get(tag) is some(photo) { result.has(photo) }
+  }
 
-  Set.of(@ledger.picks.values()).into_list().sorted()
+  claim every photo in result { @ledger.holds(photo) }
+
+  Set.of(@ledger.picks.to_map().values()).into_list().sorted()
 }
 
 // Picking a photo that is a favorite already still makes a new tag. That tag is what survives if
@@ -96,7 +105,7 @@ pub fn Device.pick(edit self, photo: Str) -> Tag {
   claim @id == old @id and identical(@acks, old @acks) and identical(@retired, old @retired)
 
   tag = @ledger.seen.add_next(@id)
-  @ledger.picks[tag] = photo
+  @index.add(edit @ledger.picks, tag, Frozen.of(photo))
   tag
 }
 
@@ -135,11 +144,11 @@ pub fn Device.unpick(edit self, photo: Str) -> Tag? {
 
   claim @id == old @id and identical(@acks, old @acks) and identical(@retired, old @retired)
 
-  tags = @ledger.tags_of(photo)
+  tags = @index.tags_of(photo)
   if tags.is_empty() { return none }
 
   removal = @ledger.seen.add_next(@id)
-  @ledger.bury(removal, Tombstone { photo, tags })
+  @ledger.bury(removal, Frozen.of(Tombstone { photo, tags }), edit @index)
   @discard_tombstones()  // A device that is enrolled alone has nobody to wait for.
   removal
 }
@@ -193,22 +202,18 @@ pub fn Device.message_for(self, peer: DeviceId) -> Message {
   claim identical(result.news.seen, @ledger.seen) and identical(result.acks, @acks)
   claim identical(result.news.tombstones, @ledger.tombstones)
   claim every tag: Tag {
-    result.news.picks.get(tag)
-      == if @has_heard_of(peer) and @ledger.seen.has(tag) and @has_every_ack(tag) {
-        none
-      } else {
-        @ledger.picks.get(tag)
-      }
+    result.settled.has(tag)
+      == (@has_heard_of(peer) and @ledger.seen.has(tag) and @has_every_ack(tag))
   }
 
-  acked = if @has_heard_of(peer) { @acked_by_all() } else { Version.new() }
-  news = Ledger {
-    seen: @ledger.seen,
-    picks: @ledger.picks.filter((tag, _) => not acked.has(tag)),
-    tombstones: @ledger.tombstones,
+  claim every tag: Tag {
+    result.news.picks.get(tag) == @ledger.picks.get(tag)
+      or (result.settled.has(tag) and not result.news.picks.has(tag))
   }
 
-  Message { from: @id, to: peer, news, acks: @acks, retired: @retired }
+  settled = if @has_heard_of(peer) { @acked_by_all() } else { Version.new() }
+  news = Ledger { ..@ledger, picks: @ledger.picks.pages_beyond(settled) }
+  Message { from: @id, to: peer, news, settled, acks: @acks, retired: @retired }
 }
 
 pub fn Device.refuses(self, message: Message) -> Bool { @retired.has(message.from) }
@@ -244,7 +249,7 @@ pub fn Device.receive(edit self, message: Message) {
   }
 
   @retired.add_all(message.retired)
-  @ledger.merge(message.news)
+  @ledger.merge(message.news, edit @index)
   @acks.grow_to(message.acks.size, Version.new())
   for peer, acked in message.acks { @acks[peer].add_all(acked) }
   @acks[message.from].add_all(message.news.seen)
@@ -252,10 +257,9 @@ pub fn Device.receive(edit self, message: Message) {
 }
 
 // The picks that a message offers this device, and that it knows to have been removed.
-pub fn Device.stale_picks(self, message: Message) -> Map<Tag, Photo> {
-  spare = message.spare()
-  message.news.picks.filter((tag, _) => {
-    not spare.has(tag) and @ledger.seen.has(tag) and not @ledger.picks.has(tag)
+pub fn Device.stale_picks(self, message: Message) -> Map<Tag, Frozen<Photo>> {
+  message.news.picks.filter_beyond(message.spare(), tag => {
+    @ledger.seen.has(tag) and not @ledger.picks.has(tag)
   })
 }
 
@@ -294,18 +298,18 @@ fn Device.discard_tombstones(edit self) {
 
 // Only takes the changes that this ledger has never seen. A pick that it has seen and no longer
 // holds was removed, so an old message can't bring it back, with or without its tombstone.
-fn Ledger.merge(edit self, news: Ledger) {
+fn Ledger.merge(edit self, news: Ledger, edit index: PickIndex) {
   claim @has_merged_picks(old self, news) and @has_tombstones_from(old self, news)
   claim every tag: Tag {
     @tombstones.has(tag) == ((old self).tombstones.has(tag) or (old self).gets_tombstone(news, tag))
   }
 
-  @take_new_picks(news)
-  @take_new_tombstones(news)
+  @take_new_picks(news, edit index)
+  @take_new_tombstones(news, edit index)
   @seen.add_all(news.seen)
 }
 
-fn Ledger.take_new_picks(edit self, news: Ledger) {
+fn Ledger.take_new_picks(edit self, news: Ledger, edit index: PickIndex) {
   claim every tag: Tag {
     @picks.get(tag)
       == if news.picks.has(tag) and not @seen.has(tag) {
@@ -315,12 +319,11 @@ fn Ledger.take_new_picks(edit self, news: Ledger) {
       }
   }
 
-  for tag, photo in news.picks {
-    if not @seen.has(tag) { @picks[tag] = photo }
-  }
+  unseen = news.picks.beyond(@seen)
+  for tag, photo in unseen { index.add(edit @picks, tag, photo) }
 }
 
-fn Ledger.take_new_tombstones(edit self, news: Ledger) {
+fn Ledger.take_new_tombstones(edit self, news: Ledger, edit index: PickIndex) {
   spec before = old self
   claim every tag: Tag {
     @picks.get(tag)
@@ -361,11 +364,11 @@ fn Ledger.take_new_tombstones(edit self, news: Ledger) {
         }
     }
 
-    @bury(removal, tombstone)
+    @bury(removal, tombstone, edit index)
   }
 }
 
-fn Ledger.bury(edit self, removal: Tag, take tombstone: Tombstone) {
+fn Ledger.bury(edit self, removal: Tag, take tombstone: Frozen<Tombstone>, edit index: PickIndex) {
   claim every tag: Tag {
     @picks.get(tag) == if (old tombstone).tags.has(tag) { none } else { (old @picks).get(tag) }
   }
@@ -379,19 +382,8 @@ fn Ledger.bury(edit self, removal: Tag, take tombstone: Tombstone) {
       == if tag == removal { (old tombstone).tags.has(pick) } else { (old self).buries(tag, pick) }
   }
 
-  for tag in tombstone.tags { @picks.swap_remove(tag) }
+  for tag in tombstone.tags { index.remove(edit @picks, tag) }
   @tombstones.put(removal, tombstone)
-}
-
-fn Ledger.tags_of(self, photo: Str) -> Set<Tag> {
-  claim every tag: Tag { result.has(tag) == (@picks.get(tag) == photo) }
-
-  var tags = Set<Tag>()
-  for tag, picked in @picks {
-    if picked == photo { tags.add(tag) }
-  }
-
-  tags
 }
 
 // The rest of this file defines the terms that the claims above use.

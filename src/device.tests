@@ -78,9 +78,9 @@ test "a repeated message changes nothing" {
 
 // The photos of a message's picks and of its tombstones, less those that are spare.
 fn offered(message: Message) -> (List<Photo>, List<Photo>) {
-  picks = message.news.picks.filter((tag, _) => not message.spare().has(tag))
+  picks = message.news.picks.beyond(message.spare())
   tombstones = message.news.tombstones.beyond(message.spare())
-  (picks.values(), tombstones.map((_, tombstone) => tombstone.photo))
+  (picks.map((_, photo) => photo.value), tombstones.map((_, tombstone) => tombstone.photo))
 }
 
 test "what a message's recipient has acknowledged is spare, and is left out once all have" {
@@ -102,8 +102,12 @@ test "what a message's recipient has acknowledged is spare, and is left out once
     ann.retire(cy.id)
   }
 
-  expect ann.message_for(ben.id).news.picks.values() == ["rings"]
-  expect ann.message_for(ben.id).news.tombstones.is_empty()
+  message = ann.message_for(ben.id)
+  expect message.news.picks.beyond(message.settled).values() == [Frozen.of("rings")]
+  expect message.news.tombstones.is_empty()
+
+  // Not even a newcomer is offered the rest.
+  expect offered(Message { ..message, to: 3 }) == (["rings"], [])
 }
 
 test "a tombstone waits for a device that is away, and acknowledgments are passed on" {

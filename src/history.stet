@@ -1,10 +1,11 @@
 // Only proofs use this module. It has a record of all that people have done, which no device holds,
 // and says when a device or a message is true to that record.
 import ./device { Device, Ledger, Message, Photo }
+import ./tag_map { TagMap }
 import ./version { Tag, Version, studio_id }
 
 // Someone unpicked `photo`, on a device that held these picks.
-pub data Removal { photo: Photo, held: Map<Tag, Photo> }
+pub data Removal { photo: Photo, held: TagMap<Photo> }
 
 pub spec data History { picks: SpecMap<Tag, Photo>, removals: SpecMap<Tag, Removal> }
 

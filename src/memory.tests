@@ -62,7 +62,9 @@ test "a message in flight takes under 20 KB, whatever has changed and whoever la
   }
 
   script += ["online ben", "redirect 1000 ben", "deliver 1000"]
-  told = play_within(2000 * 20_000, script)
+
+  // The 10 MB are for what the devices themselves hold.
+  told = play_within(10 * megabyte + 2000 * 20_000, script)
   expect gains(told) == if change is :replace { 1000 } else { 0 }
   expect told.count(line => line.starts_with("  ben loses "))
     == if change is :pick_again { 0 } else { 1000 }

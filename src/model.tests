@@ -226,7 +226,7 @@ fn expect_alike(model: Model, network: Network, id: Id) {
   }
 
   device = network.devices[id]
-  expect device.ledger.picks == picks
+  expect device.ledger.picks.to_map() == picks
   expect not device.retired.has(id)
   for peer in 0..model.size {
     expect device.has_heard_of(peer) == model.views[id].enrolled.has(peer)

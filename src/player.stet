@@ -132,7 +132,7 @@ fn Stage.headline(self, step: Step, outcome: Outcome, ends: (DeviceId, DeviceId)
       id = @network.sent_count
       message = @network.in_flight[id]
       spare = message.spare()
-      pick_count = message.news.picks.count((tag, _) => not spare.has(tag))
+      pick_count = message.news.picks.count_beyond(spare)
       tombstone_count = message.news.tombstones.count_beyond(spare)
       picks = pick_count.with_noun("pick", "picks")
       tombstones = tombstone_count.with_noun("tombstone", "tombstones")

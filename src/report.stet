@@ -46,8 +46,8 @@ fn describe_tombstones(device: Device, roster: Roster) -> List<Text> {
 // How one device's ledger has changed.
 pub fn describe_changes(name: Str, before: Ledger, after: Ledger, roster: Roster) -> List<Text> {
   var lines = List<Text>()
-  had = Set.of(before.picks.values())
-  has = Set.of(after.picks.values())
+  had = Set.of(before.picks.to_map().values())
+  has = Set.of(after.picks.to_map().values())
   for photo in has.difference(had).into_list().sorted() { lines.push("  {name} gains {photo}") }
   for photo in had.difference(has).into_list().sorted() { lines.push("  {name} loses {photo}") }
   for removal, _ in after.tombstones.to_map() {

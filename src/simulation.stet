@@ -227,7 +227,7 @@ pub fn Simulation.has_converged(self) -> Bool {
   standing = @standing()
   @enrolled().all(id => {
     ledger = @network.devices[id].ledger
-    ledger.picks == standing and ledger.tombstones.is_empty()
+    ledger.picks.to_map() == standing and ledger.tombstones.is_empty()
   })
 }
 
@@ -268,7 +268,7 @@ fn Simulation.describe_wrong_picks(self) -> List<Text> {
       lines.push("{roster.name(id)} lacks pick {tag_name(tag, roster)} of {photo}")
     }
 
-    for tag, photo in device.ledger.picks {
+    for tag, photo in device.ledger.picks.to_map() {
       if standing.get(tag) == photo { continue }
       lines.push("{roster.name(id)} shouldn't have pick {tag_name(tag, roster)} of {photo}")
     }

@@ -1,40 +1,54 @@
 // A map from tags, whose copies share what they have in common. Each message in flight keeps such a
 // copy of what its sender held.
-import ./version { Tag, Version }
+import ./version { DeviceId, Tag, Version }
 
 // A copy costs a pointer for each page, and a change to a page that is shared costs a copy of it.
 const page_size = 32
 
+// A page has a slot for each of a run of one device's tags. So a Version has most pages whole or
+// not at all, and they can be passed over.
+data PageId { device: DeviceId, skipped: Size }
+
+type Slot = Int where 0 <= it < page_size
+
 // Entries are listed in order of place.
-data Entry<V> { value: V, place: Size }
+data Page<V: Owned> { values: [Frozen<V>?; page_size], places: [Size; page_size] }
 
 pub type TagMap<V: Copy + Owned> {
-  // A page is for a run of one device's tags, and is kept under the last of them. So a Version that
-  // has that tag has the whole page, which can then be passed over.
-  pages: Map<Tag, Frozen<Map<Tag, Entry<V>>>> = Map(),
+  pages: Map<PageId, Frozen<Page<V>>> = Map(),
   pub readonly size: Size = 0,
   next_place: Size = 0,
 }
-  claim every last, page in @pages {
-    not page.is_empty() and every tag, _ in page { page_of(tag) == last }
+  claim every id, page in @pages {
+    id.skipped % page_size == 0
+      and id.skipped + page_size <= Size.largest()
+      and any slot in 0..page_size { page.values[slot] is not none }
   }
 
-fn page_of(tag: Tag) -> Tag { Tag { ..tag, number: tag.number.round_up(page_size) } }
-
-// Whether the version has none of the tags that the page is for.
-fn lacks_page(version: Version, last: Tag) -> Bool {
-  version.count(last.device) <= last.number - page_size
+fn page_of(tag: Tag) -> PageId {
+  PageId { device: tag.device, skipped: tag.number - 1 - slot_of(tag) }
 }
 
+fn slot_of(tag: Tag) -> Slot { (tag.number - 1) % page_size }
+
+fn PageId.tag_at(self, slot: Slot) -> Tag { Tag { device: @device, number: @skipped + slot + 1 } }
+
+// The version has the tags of this many of the page's slots, from the first on.
+fn PageId.slots_in(self, version: Version) -> Int {
+  (version.count(@device) - @skipped).clamp(0, page_size)
+}
+
+fn Page.count_from(self, first: Int) -> Int { @values[first..].count(value => value is not none) }
+
 pub fn TagMap.new<V: Copy + Owned>() -> TagMap<V> {
-  claim result.is_empty()
+  claim every tag: Tag { not result.has(tag) }
 
   TagMap {}
 }
 
 pub fn TagMap.get(self, tag: Tag) -> read V? {
   page = try @pages.get(page_of(tag))
-  (try page.get(tag)).value
+  (try page.values[slot_of(tag)]).value
 }
 
 pub fn TagMap.has(self, tag: Tag) -> Bool { @get(tag) is not none }
@@ -46,33 +60,49 @@ pub fn TagMap.is_empty(self) -> Bool {
 }
 
 // The entry comes last in the order.
-pub fn TagMap.put(edit self, tag: Tag, take value: V) {
-  claim identical(@get(tag), old value)
+pub fn TagMap.put(edit self, tag: Tag, take value: Frozen<V>) {
+  claim identical(@get(tag), (old value).value)
   claim every other: Tag {
     other == tag or identical(@get(other), (old self).get(other))
   }
 
-  entry = Entry { value, place: @next_place }
+  edit shared = @pages.get_or_insert_by(page_of(tag), () => {
+    Frozen.of(Page { values: [none; page_size], places: [0; page_size] })
+  })
+
+  slot = slot_of(tag)
+  if shared.values[slot] is none { @size += 1 }
+  shared.edit_value(page => {
+    page.values[slot] = value
+    page.places[slot] = @next_place
+  })
+
   @next_place += 1
-  edit page = @pages.get_or_insert_by(page_of(tag), () => Frozen.of(Map()))
-  if page.edit_value(entries => entries.put(tag, entry)) is none { @size += 1 }
 }
 
 // The entry under `heir` takes the removed one's place in the order.
-pub fn TagMap.remove(edit self, tag: Tag, heir: Tag) -> V {
-  require @has(tag) and @has(heir)
+pub fn TagMap.swap_remove(edit self, tag: Tag, heir: Tag) {
+  require @has(tag)
   claim not @has(tag)
   claim every other: Tag {
     other == tag or identical(@get(other), (old self).get(other))
   }
 
-  place = @pages[page_of(tag)][tag].place
-  @pages[page_of(heir)].edit_value(entries => { entries[heir].place = place })
-  edit page = @pages[page_of(tag)]
-  entry = page.edit_value(entries => entries.swap_remove(tag)) else panic("the map has the tag")
-  if page.is_empty() { @pages.swap_remove(page_of(tag)) }
+  place = @pages[page_of(tag)].places[slot_of(tag)]
+  @pages[page_of(heir)].edit_value(page => { page.places[slot_of(heir)] = place })
+  @remove(tag)
+}
+
+fn TagMap.remove(edit self, tag: Tag) {
+  claim not @has(tag)
+  claim every other: Tag {
+    other == tag or identical(@get(other), (old self).get(other))
+  }
+
+  edit shared = @pages[page_of(tag)]
+  shared.edit_value(page => { page.values[slot_of(tag)] = none })
+  if shared.values.all(value => value is none) { @pages.swap_remove(page_of(tag)) }
   @size -= 1
-  entry.value
 }
 
 // The rest keep their order.
@@ -82,48 +112,61 @@ pub fn TagMap.remove_all(edit self, tags: Version) {
   }
 
   var doomed = List<Tag>()
-  for last, page in @pages {
-    if lacks_page(tags, last) { continue }
-    for tag, _ in page {
-      if tags.has(tag) { doomed.push(tag) }
+  for id, page in @pages {
+    for slot in 0..id.slots_in(tags) {
+      if page.values[slot] is not none { doomed.push(id.tag_at(slot)) }
     }
   }
 
-  for tag in doomed { _ = @remove(tag, tag) }
+  for tag in doomed { @remove(tag) }
 }
 
 // The entries whose tags `seen` lacks and that pass the test, in order.
-pub fn TagMap.filter_beyond(self, seen: Version, keep: fn(Tag) -> Bool) -> Map<Tag, V> {
+pub fn TagMap.filter_beyond(self, seen: Version, keep: fn(Tag) -> Bool) -> Map<Tag, Frozen<V>> {
   claim every tag: Tag {
-    identical(result.get(tag), if not seen.has(tag) and keep(tag) { @get(tag) } else { none })
+    result.has(tag) == (@has(tag) and not seen.has(tag) and keep(tag))
+      and (not result.has(tag) or identical(@get(tag), result[tag].value))
   }
 
-  var found = List<(Size, Tag)>()
-  for last, page in @pages {
-    if seen.has(last) { continue }
-    for tag, entry in page {
-      if not seen.has(tag) and keep(tag) { found.push((entry.place, tag)) }
+  var found = List<(Size, Tag, Frozen<V>)>()
+  for id, page in @pages {
+    for slot in id.slots_in(seen)..page_size {
+      if page.values[slot] is some(value) and keep(id.tag_at(slot)) {
+        found.push((page.places[slot], id.tag_at(slot), value))
+      }
     }
   }
 
-  found.sort_by(((place, _)) => place)
-  Map.of(found, ((_, tag)) => (tag, copy @pages[page_of(tag)][tag].value))
+  found.sort_by(((place, _, _)) => place)
+  Map.of(found, ((_, tag, value)) => (tag, value))
 }
 
-pub fn TagMap.beyond(self, seen: Version) -> Map<Tag, V> { @filter_beyond(seen, _ => true) }
+pub fn TagMap.beyond(self, seen: Version) -> Map<Tag, Frozen<V>> { @filter_beyond(seen, _ => true) }
 
 pub fn TagMap.count_beyond(self, seen: Version) -> Int {
   var count = 0
-  for last, page in @pages {
-    if seen.has(last) { continue }
-    count += if lacks_page(seen, last) {
-      page.size
-    } else {
-      page.count((tag, _) => not seen.has(tag))
-    }
-  }
-
+  for id, page in @pages { count += page.count_from(id.slots_in(seen)) }
   count
 }
 
-pub fn TagMap.to_map(self) -> Map<Tag, V> { @beyond(Version.new()) }
+// A copy that has every entry whose tag `seen` lacks. It also has the others on those entries'
+// pages, since a page can only be shared whole.
+pub fn TagMap.pages_beyond(self, seen: Version) -> TagMap<V> {
+  claim every tag: Tag {
+    identical(result.get(tag), @get(tag)) or (seen.has(tag) and not result.has(tag))
+  }
+
+  pages =
+    @pages.filter((id, page) => page.values[id.slots_in(seen)..].any(value => value is not none))
+  var size = 0
+  for _, page in pages { size += page.count_from(0) }
+  TagMap { pages, size, next_place: @next_place }
+}
+
+pub fn TagMap.to_map(self) -> Map<Tag, V> {
+  claim every tag: Tag { identical(result.get(tag), @get(tag)) }
+
+  var map = Map<Tag, V>()
+  for tag, value in @beyond(Version.new()) { map[tag] = value.value }
+  map
+}

@@ -24,13 +24,14 @@ fn edit_both(edit map: TagMap<u8>, edit plain: Map<Tag, u8>, change: Edit) {
   match change {
     :put(names, value) => for name in names {
       if plain.has(name.tag()) { continue }
-      map.put(name.tag(), value)
+      map.put(name.tag(), Frozen.of(value))
       plain[name.tag()] = value
     }
     :swap_remove(at) => if plain.size > 0 {
       tag = plain.key_at(Int(at) % plain.size)
       heir = plain.key_at(plain.size - 1)
-      expect map.remove(tag, heir) == plain.swap_remove(tag)
+      map.swap_remove(tag, heir)
+      plain.swap_remove(tag)
     }
     :remove_through(name) => {
       tags = version_through([name])
@@ -57,9 +58,13 @@ test "a TagMap and its earlier copies hold what plain maps do, in the same order
     for name in names { expect kept.get(name.tag()) == expected.get(name.tag()) }
 
     unseen = expected.filter((tag, _) => not seen.has(tag))
-    expect kept.beyond(seen).entry_list() == unseen.entry_list()
+    expect kept.beyond(seen).map((tag, value) => (tag, value.value)) == unseen.into_list()
     expect kept.count_beyond(seen) == unseen.size
     expect kept.filter_beyond(seen, tag => tag.number % 2 == 0).keys()
       == unseen.keys().filter(tag => tag.number % 2 == 0)
+
+    part = kept.pages_beyond(seen)
+    expect part.beyond(seen).entry_list() == kept.beyond(seen).entry_list()
+    expect part.size == part.to_map().size and part.is_empty() == unseen.is_empty()
   }
 }

@@ -1,0 +1,38 @@
+// What a device keeps beside its picks, and needn't send with them.
+import ./device { Photo }
+import ./tag_map { TagMap }
+import ./version { Tag }
+
+pub type PickIndex {
+  by_photo: Map<Photo, Set<Tag>> = Map(),
+
+  // The same order as the picks have. When one is removed, the last takes its place.
+  order: Set<Tag> = Set(),
+}
+
+pub fn PickIndex.new() -> PickIndex { PickIndex {} }
+
+pub fn PickIndex.add(edit self, edit picks: TagMap<Photo>, tag: Tag, take photo: Frozen<Photo>) {
+  require not picks.has(tag)
+
+  @by_photo.get_or_insert(photo.value, Set()).add(tag)
+  @order.add(tag)
+  picks.put(tag, photo)
+}
+
+pub fn PickIndex.remove(edit self, edit picks: TagMap<Photo>, tag: Tag) {
+  photo = picks.get(tag) else return
+  edit tags = @by_photo[photo]
+  tags.swap_remove(tag)
+  if tags.is_empty() { @by_photo.swap_remove(photo) }
+  picks.swap_remove(tag, heir: @order.key_at(@order.size - 1))
+  @order.swap_remove(tag)
+}
+
+// In the picks' order.
+pub fn PickIndex.tags_of(self, photo: Str) -> Set<Tag> {
+  tags = @by_photo.get(photo) else return Set()
+  Set.of(
+    tags.keys().sorted_by(tag => @order.position(tag) else panic("every pick is in the order"))
+  )
+}
