@@ -29,6 +29,8 @@ pub fn PickIndex.remove(edit self, edit picks: TagMap<Photo>, tag: Tag) {
   @order.swap_remove(tag)
 }
 
+pub fn PickIndex.count(self, photo: Str) -> Size { @by_photo.get(photo)?.size else 0 }
+
 // In the picks' order.
 pub fn PickIndex.tags_of(self, photo: Str) -> Set<Tag> {
   tags = @by_photo.get(photo) else return Set()

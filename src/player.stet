@@ -69,7 +69,7 @@ fn Stage.play(edit self, step: Step) -> List<Text> {
     id = @roster.size()
     @roster.add(name)
     @notices.push(:enrolled(id))
-    lines.append(describe_changes(name, Ledger.new(), @network.devices[id].ledger, @roster))
+    lines.append(describe_changes(name, Ledger.new(), @network.devices[id], @roster))
   }
 
   if step is :retire(id) { @notices.push(:retired(id)) }
@@ -82,7 +82,7 @@ fn Stage.play(edit self, step: Step) -> List<Text> {
       if notice.has_reached(device) { lines.push("  {name} hears that {notice.describe(@roster)}") }
     }
 
-    lines.append(describe_changes(name, before[at], device.ledger, @roster))
+    lines.append(describe_changes(name, before[at], device, @roster))
   }
 
   lines

@@ -1,5 +1,5 @@
 // Describes the state of the network in words.
-import ./device { Device, Ledger }
+import ./device { Device, Ledger, Photo }
 import ./network { Network }
 import ./script { Roster }
 import ./version { Tag }
@@ -43,20 +43,33 @@ fn describe_tombstones(device: Device, roster: Roster) -> List<Text> {
   })
 }
 
-// How one device's ledger has changed.
-pub fn describe_changes(name: Str, before: Ledger, after: Ledger, roster: Roster) -> List<Text> {
+// How a device's ledger has changed. Nothing that it had seen comes back, so what it has gained is
+// just what it hadn't seen, and there's no need to go through the rest.
+pub fn describe_changes(name: Str, before: Ledger, device: Device, roster: Roster) -> List<Text> {
+  after = device.ledger
+
+  // How many more picks each photo has.
+  var growth = Map<Photo, Int>()
+  for _, photo in after.picks.beyond(before.seen) { growth.get_or_insert(photo.value, 0) += 1 }
+  for _, photo in before.picks.lost_by(after.picks, before.seen) {
+    growth.get_or_insert(photo.value, 0) -= 1
+  }
+
   var lines = List<Text>()
-  had = Set.of(before.picks.to_map().values())
-  has = Set.of(after.picks.to_map().values())
-  for photo in has.difference(had).into_list().sorted() { lines.push("  {name} gains {photo}") }
-  for photo in had.difference(has).into_list().sorted() { lines.push("  {name} loses {photo}") }
-  for removal, _ in after.tombstones.to_map() {
-    if before.tombstones.has(removal) { continue }
+  photos = growth.keys().sorted()
+  for photo in photos {
+    if device.index.count(photo) == growth[photo] { lines.push("  {name} gains {photo}") }
+  }
+
+  for photo in photos {
+    if device.index.count(photo) == 0 { lines.push("  {name} loses {photo}") }
+  }
+
+  for removal, _ in after.tombstones.beyond(before.seen) {
     lines.push("  {name} stores tombstone {tag_name(removal, roster)}")
   }
 
-  for removal, _ in before.tombstones.to_map() {
-    if after.tombstones.has(removal) { continue }
+  for removal, _ in before.tombstones.lost_by(after.tombstones, before.seen) {
     lines.push("  {name} discards tombstone {tag_name(removal, roster)}")
   }
 

@@ -29,10 +29,10 @@ test "changes are to favorites and tombstones" {
   first = network.devices[0].ledger
   network.sync(0, 1)
   second = network.devices[0].ledger
-  expect describe_changes("studio", first, second, roster())
+  expect describe_changes("studio", first, network.devices[0], roster())
     == ["  studio gains cake", "  studio loses veil", "  studio stores tombstone ann:2"]
 
   network.settle()
-  expect describe_changes("studio", second, network.devices[0].ledger, roster())
+  expect describe_changes("studio", second, network.devices[0], roster())
     == ["  studio discards tombstone ann:2"]
 }

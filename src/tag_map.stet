@@ -12,7 +12,7 @@ data PageId { device: DeviceId, skipped: Size }
 type Slot = Int where 0 <= it < page_size
 
 // Entries are listed in order of place.
-data Page<V: Owned> { values: [Frozen<V>?; page_size], places: [Size; page_size] }
+data Page<V: Owned> { values: [Frozen<V>?; page_size], places: [Size; page_size], size: Size = 0 }
 
 pub type TagMap<V: Copy + Owned> {
   pages: Map<PageId, Frozen<Page<V>>> = Map(),
@@ -38,7 +38,9 @@ fn PageId.slots_in(self, version: Version) -> Int {
   (version.count(@device) - @skipped).clamp(0, page_size)
 }
 
-fn Page.count_from(self, first: Int) -> Int { @values[first..].count(value => value is not none) }
+fn Page.count_from(self, first: Int) -> Int {
+  if first == 0 { @size } else { @values[first..].count(value => value is not none) }
+}
 
 pub fn TagMap.new<V: Copy + Owned>() -> TagMap<V> {
   claim every tag: Tag { not result.has(tag) }
@@ -71,8 +73,10 @@ pub fn TagMap.put(edit self, tag: Tag, take value: Frozen<V>) {
   })
 
   slot = slot_of(tag)
-  if shared.values[slot] is none { @size += 1 }
+  added = Int(shared.values[slot] is none)
+  @size += added
   shared.edit_value(page => {
+    page.size += added
     page.values[slot] = value
     page.places[slot] = @next_place
   })
@@ -100,7 +104,11 @@ fn TagMap.remove(edit self, tag: Tag) {
   }
 
   edit shared = @pages[page_of(tag)]
-  shared.edit_value(page => { page.values[slot_of(tag)] = none })
+  shared.edit_value(page => {
+    page.values[slot_of(tag)] = none
+    page.size -= 1
+  })
+
   if shared.values.all(value => value is none) { @pages.swap_remove(page_of(tag)) }
   @size -= 1
 }
@@ -137,6 +145,10 @@ pub fn TagMap.filter_beyond(self, seen: Version, keep: fn(Tag) -> Bool) -> Map<T
     }
   }
 
+  in_order(found)
+}
+
+fn in_order<V: Owned>(take found: List<(Size, Tag, Frozen<V>)>) -> Map<Tag, Frozen<V>> {
   found.sort_by(((place, _, _)) => place)
   Map.of(found, ((_, tag, value)) => (tag, value))
 }
@@ -149,6 +161,24 @@ pub fn TagMap.count_beyond(self, seen: Version) -> Int {
   count
 }
 
+// The entries that a later state of this map no longer has, in order. It mustn't have gained any
+// tag that `seen` has, so a page of those is unchanged if its size is.
+pub fn TagMap.lost_by(self, later: TagMap<V>, seen: Version) -> Map<Tag, Frozen<V>> {
+  var found = List<(Size, Tag, Frozen<V>)>()
+  for id, page in @pages {
+    kept = later.pages.get(id)
+    if id.slots_in(seen) == page_size and kept?.size == page.size { continue }
+    for slot in 0..page_size {
+      if kept is some(same) and same.values[slot] is not none { continue }
+      if page.values[slot] is some(value) {
+        found.push((page.places[slot], id.tag_at(slot), value))
+      }
+    }
+  }
+
+  in_order(found)
+}
+
 // A copy that has every entry whose tag `seen` lacks. It also has the others on those entries'
 // pages, since a page can only be shared whole.
 pub fn TagMap.pages_beyond(self, seen: Version) -> TagMap<V> {
@@ -159,7 +189,7 @@ pub fn TagMap.pages_beyond(self, seen: Version) -> TagMap<V> {
   pages =
     @pages.filter((id, page) => page.values[id.slots_in(seen)..].any(value => value is not none))
   var size = 0
-  for _, page in pages { size += page.count_from(0) }
+  for _, page in pages { size += page.size }
   TagMap { pages, size, next_place: @next_place }
 }
 

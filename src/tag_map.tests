@@ -63,6 +63,16 @@ test "a TagMap and its earlier copies hold what plain maps do, in the same order
     expect kept.filter_beyond(seen, tag => tag.number % 2 == 0).keys()
       == unseen.keys().filter(tag => tag.number % 2 == 0)
 
+    // Say that the map has only lost entries since, and gained ones that `seen` lacks.
+    var later = copy kept
+    for tag, _ in expected {
+      if names.any(name => name.tag() == tag) { later.swap_remove(tag, tag) }
+    }
+
+    gained = Tag { device: 0, number: seen.count(0) + 1 }
+    if not kept.has(gained) { later.put(gained, Frozen.of(0)) }
+    expect kept.lost_by(later, seen).keys() == expected.keys().filter(tag => not later.has(tag))
+
     part = kept.pages_beyond(seen)
     expect part.beyond(seen).entry_list() == kept.beyond(seen).entry_list()
     expect part.size == part.to_map().size and part.is_empty() == unseen.is_empty()
