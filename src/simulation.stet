@@ -12,26 +12,31 @@ pub type Simulation {
 
   // The picks that were made. They and their removals are worked out from the steps, and never from
   // the picks or tombstones that a device holds. A removal stops counting if all who have seen it
-  // are retired, so a pick is kept here until the studio has seen it removed.
-  picks: Map<Tag, Pick> = Map(),
+  // are retired, so a pick is kept here until the studio has seen it removed. That may be the whole
+  // run, so they're grouped by photo, and a removal only goes through its own photo's.
+  picks: Map<Photo, Map<Tag, Pick>> = Map(),
   tally: Tally = Tally {},
 }
-  claim every tag: Tag {
-    if @picks.has(tag) {
-      @network.history.picks.get(tag) == @picks[tag].photo
+  claim every photo: Photo, tag: Tag {
+    if keeps(@picks, photo, tag) {
+      @network.history.picks.get(tag) == photo
     } else {
-      not @network.history.picks.has(tag)
+      @network.history.picks.get(tag) != photo
         or @network.history.is_removed(@network.devices[studio_id].ledger.seen, tag)
     }
   }
 
-  claim every removal: Tag, tag: Tag {
-    if @picks.has(tag) {
-      lists(@picks, removal, tag) == @network.history.removes(removal, tag)
+  claim every photo: Photo, removal: Tag, tag: Tag {
+    if keeps(@picks, photo, tag) {
+      lists(@picks[photo], removal, tag) == @network.history.removes(removal, tag)
     }
   }
 
-data Pick { photo: Photo, removals: List<Tag> = [] }
+data Pick { removals: List<Tag> = [] }
+
+spec fn keeps(picks: Map<Photo, Map<Tag, Pick>>, photo: Photo, tag: Tag) -> Bool {
+  picks.get(photo) is some(group) and group.has(tag)
+}
 
 fn Pick.is_removed(self, seen: Version) -> Bool {
   claim result == any removal: Tag { @removals.has(removal) and seen.has(removal) }
@@ -86,37 +91,36 @@ fn Simulation.take_step(edit self, step: Step) {
   match (step, outcome) {
     (:pick(_, photo), :tagged(tag)) => {
       @tally.picks += 1
-      @picks[tag] = Pick { photo }
+      @picks.get_or_insert(photo, Map())[tag] = Pick {}
     }
     (:unpick(id, photo), :tagged(removal)) => {
       @tally.removals += 1
       spec ledger = before.network.devices[id].ledger
       seen = @network.devices[id].ledger.seen
+      edit picks = @picks.get_or_insert(photo, Map())
       prove every tag: Tag { seen.has(tag) == (ledger.seen.has(tag) or tag == removal) }
       prove not before.network.history.has(removal)
       prove every tag: Tag {
-        if @picks.has(tag) {
-          is_listed_in(@picks, seen, tag) == before.network.history.is_removed(ledger.seen, tag)
+        if picks.has(tag) {
+          is_listed_in(picks, seen, tag) == before.network.history.is_removed(ledger.seen, tag)
         }
       }
 
       prove every tag: Tag {
-        if @picks.has(tag) {
+        if picks.has(tag) {
           @network.history.removes(removal, tag)
-            == (@picks[tag].photo == photo
-              and seen.has(tag)
-              and not is_listed_in(@picks, seen, tag))
+            == (seen.has(tag) and not is_listed_in(picks, seen, tag))
         }
       }
 
-      note_removal(edit @picks, removal, photo, seen)
+      note_removal(edit picks, removal, seen)
       prove every other: Tag, tag: Tag {
-        if @picks.has(tag) {
-          lists(@picks, other, tag) == @network.history.removes(other, tag)
+        if picks.has(tag) {
+          lists(picks, other, tag) == @network.history.removes(other, tag)
         }
       }
 
-      forget_removed(edit @picks, @network.devices[studio_id].ledger.seen)
+      forget_removed(edit picks, @network.devices[studio_id].ledger.seen)
     }
     (:deliver(id) | :repeat(id), :done) => {
       @tally.count_arrival(id)
@@ -134,27 +138,21 @@ fn Simulation.take_step(edit self, step: Step) {
 }
 
 // A removal applies to the picks of its photo that its device had seen, and hadn't seen removed.
-fn note_removal(edit picks: Map<Tag, Pick>, removal: Tag, photo: Str, seen: Version) {
+fn note_removal(edit picks: Map<Tag, Pick>, removal: Tag, seen: Version) {
   spec before = old picks
-  claim every tag: Tag {
-    picks.has(tag) == before.has(tag)
-      and (not picks.has(tag) or picks[tag].photo == before[tag].photo)
-  }
+  claim every tag: Tag { picks.has(tag) == before.has(tag) }
 
   claim every other: Tag, tag: Tag {
     lists(picks, other, tag)
       == (lists(before, other, tag)
         or (other == removal
           and before.has(tag)
-          and before[tag].photo == photo
           and seen.has(tag)
           and not is_listed_in(before, seen, tag)))
   }
 
   for tag, edit pick in picks {
-    if pick.photo == photo and seen.has(tag) and not pick.is_removed(seen) {
-      pick.removals.push(removal)
-    }
+    if seen.has(tag) and not pick.is_removed(seen) { pick.removals.push(removal) }
   }
 }
 
@@ -187,11 +185,11 @@ fn Simulation.counts(self, tag: Tag) -> Bool {
     or @enrolled().any(id => @network.devices[id].ledger.seen.has(tag))
 }
 
-fn Simulation.stands(self, tag: Tag) -> Bool {
-  require @picks.has(tag)
+fn Simulation.stands(self, photo: Str, tag: Tag) -> Bool {
+  require @picks.has(photo) and @picks[photo].has(tag)
   claim result == (@network.standing_photo(tag) is not none)
 
-  for removal in @picks[tag].removals {
+  for removal in @picks[photo][tag].removals {
     if @counts(removal) { return false }
   }
 
@@ -203,12 +201,10 @@ fn Simulation.standing(self) -> Map<Tag, Photo> {
   claim every tag: Tag { result.get(tag) == @network.standing_photo(tag) }
 
   var standing = Map<Tag, Photo>()
-  for tag, pick in @picks {
-    invariant every done: Tag {
-      standing.get(done) == if _rest.has(done) { none } else { @network.standing_photo(done) }
+  for photo, picks in @picks {
+    for tag, _ in picks {
+      if @stands(photo, tag) { standing[tag] = photo }
     }
-
-    if @stands(tag) { standing[tag] = pick.photo }
   }
 
   standing

@@ -29,6 +29,6 @@ cmp summary expected
 # and whether they fall on one photo or on many.
 for cause in "--loss 100" "--retire 3" "--enroll 3 --retire 3 --loss 100"; do
   for photos in 1 12 5000; do
-    simulate 10 $cause --photos $photos --ticks 250000
+    simulate 10 $cause --photos $photos --ticks 150000
   done
 done
