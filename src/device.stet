@@ -56,6 +56,7 @@ pub type Device {
   // The devices that this one has heard are retired.
   pub readonly retired: Set<DeviceId> = Set(),
 }
+  claim @index.fits(@ledger.picks)
 
 pub fn Ledger.new() -> Ledger {
   Ledger { seen: Version.new(), picks: TagMap.new(), tombstones: TagMap.new() }
@@ -131,7 +132,7 @@ pub fn Device.unpick(edit self, photo: Str) -> Tag? {
   claim if result is some(removal) {
     every tag: Tag {
       @ledger.tombstones.has(tag)
-        == ((before.tombstones.has(tag) or tag == removal) and not @has_every_ack(tag))
+        == ((before.tombstones.has(tag) or tag == removal) and not @is_settled(tag))
     }
   }
 
@@ -182,7 +183,7 @@ pub fn Device.retire(edit self, peer: DeviceId) {
   claim @id == old @id and identical(@acks, old @acks)
   claim identical(@ledger.seen, before.seen) and identical(@ledger.picks, before.picks)
   claim every tag: Tag {
-    @ledger.tombstones.has(tag) == (before.tombstones.has(tag) and not @has_every_ack(tag))
+    @ledger.tombstones.has(tag) == (before.tombstones.has(tag) and not @is_settled(tag))
   }
 
   claim every removal: Tag, pick: Tag {
@@ -202,8 +203,7 @@ pub fn Device.message_for(self, peer: DeviceId) -> Message {
   claim identical(result.news.seen, @ledger.seen) and identical(result.acks, @acks)
   claim identical(result.news.tombstones, @ledger.tombstones)
   claim every tag: Tag {
-    result.settled.has(tag)
-      == (@has_heard_of(peer) and @ledger.seen.has(tag) and @has_every_ack(tag))
+    result.settled.has(tag) == (@has_heard_of(peer) and @is_settled(tag))
   }
 
   claim every tag: Tag {
@@ -228,8 +228,7 @@ pub fn Device.receive(edit self, message: Message) {
   // A tombstone goes when the last acknowledgment is in, and not before.
   claim every tag: Tag {
     @ledger.tombstones.has(tag)
-      == ((before.tombstones.has(tag) or before.gets_tombstone(news, tag))
-        and not @has_every_ack(tag))
+      == ((before.tombstones.has(tag) or before.gets_tombstone(news, tag)) and not @is_settled(tag))
   }
 
   claim @ledger.has_tombstones_from(before, news)
@@ -271,9 +270,7 @@ pub fn Device.is_waiting_for(self, peer: DeviceId, tag: Tag) -> Bool {
 }
 
 fn Device.acked_by_all(self) -> Version {
-  claim every tag: Tag {
-    result.has(tag) == (@ledger.seen.has(tag) and @has_every_ack(tag))
-  }
+  claim every tag: Tag { result.has(tag) == @is_settled(tag) }
 
   var common = @ledger.seen
   for peer, acked in @acks {
@@ -285,7 +282,7 @@ fn Device.acked_by_all(self) -> Version {
 
 fn Device.discard_tombstones(edit self) {
   claim every tag: Tag {
-    @ledger.tombstones.has(tag) == ((old @ledger).tombstones.has(tag) and not @has_every_ack(tag))
+    @ledger.tombstones.has(tag) == ((old @ledger).tombstones.has(tag) and not @is_settled(tag))
   }
 
   claim every removal: Tag, pick: Tag {
@@ -299,6 +296,8 @@ fn Device.discard_tombstones(edit self) {
 // Only takes the changes that this ledger has never seen. A pick that it has seen and no longer
 // holds was removed, so an old message can't bring it back, with or without its tombstone.
 fn Ledger.merge(edit self, news: Ledger, edit index: PickIndex) {
+  proved require index.fits(@picks)
+  claim index.fits(@picks)
   claim @has_merged_picks(old self, news) and @has_tombstones_from(old self, news)
   claim every tag: Tag {
     @tombstones.has(tag) == ((old self).tombstones.has(tag) or (old self).gets_tombstone(news, tag))
@@ -310,6 +309,8 @@ fn Ledger.merge(edit self, news: Ledger, edit index: PickIndex) {
 }
 
 fn Ledger.take_new_picks(edit self, news: Ledger, edit index: PickIndex) {
+  proved require index.fits(@picks)
+  claim index.fits(@picks)
   claim every tag: Tag {
     @picks.get(tag)
       == if news.picks.has(tag) and not @seen.has(tag) {
@@ -320,10 +321,24 @@ fn Ledger.take_new_picks(edit self, news: Ledger, edit index: PickIndex) {
   }
 
   unseen = news.picks.beyond(@seen)
-  for tag, photo in unseen { index.add(edit @picks, tag, photo) }
+  for tag, photo in unseen {
+    invariant index.fits(@picks)
+    invariant every done: Tag {
+      @picks.get(done)
+        == if unseen.has(done) and not _rest.has(done) {
+          news.picks.get(done)
+        } else {
+          (old @picks).get(done)
+        }
+    }
+
+    index.add(edit @picks, tag, photo)
+  }
 }
 
 fn Ledger.take_new_tombstones(edit self, news: Ledger, edit index: PickIndex) {
+  proved require index.fits(@picks)
+  claim index.fits(@picks)
   spec before = old self
   claim every tag: Tag {
     @picks.get(tag)
@@ -338,7 +353,7 @@ fn Ledger.take_new_tombstones(edit self, news: Ledger, edit index: PickIndex) {
 
   unseen = news.tombstones.beyond(@seen)
   for removal, tombstone in unseen {
-    invariant identical(@seen, before.seen)
+    invariant identical(@seen, before.seen) and index.fits(@picks)
     invariant every tag: Tag {
       @picks.get(tag) == before.picks.get(tag)
         or (not @picks.has(tag) and before.learns_of_removal(news, tag))
@@ -369,6 +384,8 @@ fn Ledger.take_new_tombstones(edit self, news: Ledger, edit index: PickIndex) {
 }
 
 fn Ledger.bury(edit self, removal: Tag, take tombstone: Frozen<Tombstone>, edit index: PickIndex) {
+  proved require index.fits(@picks)
+  claim index.fits(@picks)
   claim every tag: Tag {
     @picks.get(tag) == if (old tombstone).tags.has(tag) { none } else { (old @picks).get(tag) }
   }
@@ -382,7 +399,17 @@ fn Ledger.bury(edit self, removal: Tag, take tombstone: Frozen<Tombstone>, edit 
       == if tag == removal { (old tombstone).tags.has(pick) } else { (old self).buries(tag, pick) }
   }
 
-  for tag in tombstone.tags { index.remove(edit @picks, tag) }
+  tags = tombstone.tags
+  for tag in tags {
+    invariant index.fits(@picks)
+    invariant every done: Tag {
+      @picks.get(done)
+        == if tags.has(done) and not _rest.has(done) { none } else { (old @picks).get(done) }
+    }
+
+    index.remove(edit @picks, tag)
+  }
+
   @tombstones.put(removal, tombstone)
 }
 
@@ -396,6 +423,11 @@ pub spec fn Device.has_ack(self, peer: Int, tag: Tag) -> Bool {
 // are enrolled and hasn't heard are retired.
 pub spec fn Device.has_every_ack(self, tag: Tag) -> Bool {
   every peer in 0..@acks.size { peer == @id or @retired.has(peer) or @acks[peer].has(tag) }
+}
+
+// Whether this device has seen that change, and knows that the others have.
+pub spec fn Device.is_settled(self, tag: Tag) -> Bool {
+  @ledger.seen.has(tag) and @has_every_ack(tag)
 }
 
 // Whether this device can tell that a device, which may be itself, has seen that change.

@@ -186,12 +186,11 @@ pub proof fn two_rounds_clear_the_tombstones(start: Network, middle: Network, en
     if end.counts(tag) { middle.counts(tag) }
   }
 
-  prove every id in 0..end.devices.size {
-    if end.is_enrolled(id) { end.devices[id].ledger.tombstones.is_empty() }
+  prove every id in 0..end.devices.size, removal: Tag {
+    if end.is_enrolled(id) { not end.devices[id].ledger.tombstones.has(removal) }
   } by {
-    if end.devices[id].ledger.tombstones.to_map().entry_list().first() is some(entry) {
-      spec removal = entry.key
-      prove end.devices[id].ledger.tombstones.has(removal) and start.counts(removal)
+    if end.devices[id].ledger.tombstones.has(removal) {
+      prove start.counts(removal)
       prove end.devices[id].has_heard(middle.devices[studio_id])
       prove every peer in 0..end.devices.size {
         if end.is_enrolled(peer) { end.devices[id].knows(peer, removal) }

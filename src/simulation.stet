@@ -202,7 +202,26 @@ fn Simulation.standing(self) -> Map<Tag, Photo> {
 
   var standing = Map<Tag, Photo>()
   for photo, picks in @picks {
+    invariant every tag: Tag {
+      standing.get(tag)
+        == if @network.standing_photo(tag) is some(of) and not _rest.has(of) {
+          @network.standing_photo(tag)
+        } else {
+          none
+        }
+    }
+
+    spec earlier = standing
     for tag, _ in picks {
+      invariant every done: Tag {
+        standing.get(done)
+          == if picks.has(done) and not _rest.has(done) {
+            @network.standing_photo(done)
+          } else {
+            earlier.get(done)
+          }
+      }
+
       if @stands(photo, tag) { standing[tag] = photo }
     }
   }

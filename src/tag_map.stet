@@ -58,6 +58,10 @@ pub fn TagMap.has(self, tag: Tag) -> Bool { @get(tag) is not none }
 pub fn TagMap.is_empty(self) -> Bool {
   claim result == every tag: Tag { not @has(tag) }
 
+  prove every id, page in @pages {
+    every slot in 0..page_size { @has(id.tag_at(slot)) == (page.values[slot] is not none) }
+  }
+
   @pages.is_empty()
 }
 
@@ -92,7 +96,7 @@ pub fn TagMap.swap_remove(edit self, tag: Tag, heir: Tag) {
     other == tag or identical(@get(other), (old self).get(other))
   }
 
-  place = @pages[page_of(tag)].places[slot_of(tag)]
+  place = @place_of(tag)
   @pages[page_of(heir)].edit_value(page => { page.places[slot_of(heir)] = place })
   @remove(tag)
 }
@@ -121,12 +125,28 @@ pub fn TagMap.remove_all(edit self, tags: Version) {
 
   var doomed = List<Tag>()
   for id, page in @pages {
+    invariant every tag: Tag {
+      doomed.has(tag) == (@has(tag) and tags.has(tag) and not _rest.has(page_of(tag)))
+    }
+
+    spec earlier = doomed
     for slot in 0..id.slots_in(tags) {
+      invariant every tag: Tag {
+        doomed.has(tag)
+          == (earlier.has(tag) or (@has(tag) and page_of(tag) == id and slot_of(tag) < slot))
+      }
+
       if page.values[slot] is not none { doomed.push(id.tag_at(slot)) }
     }
   }
 
-  for tag in doomed { @remove(tag) }
+  for at, tag in doomed {
+    invariant every other: Tag {
+      identical(@get(other), if doomed[..at].has(other) { none } else { (old self).get(other) })
+    }
+
+    @remove(tag)
+  }
 }
 
 // The entries whose tags `seen` lacks and that pass the test, in order.
@@ -136,22 +156,53 @@ pub fn TagMap.filter_beyond(self, seen: Version, keep: fn(Tag) -> Bool) -> Map<T
       and (not result.has(tag) or identical(@get(tag), result[tag].value))
   }
 
-  var found = List<(Size, Tag, Frozen<V>)>()
+  var tags = List<Tag>()
   for id, page in @pages {
+    invariant every tag: Tag {
+      tags.has(tag)
+        == (@has(tag) and not seen.has(tag) and keep(tag) and not _rest.has(page_of(tag)))
+    }
+
+    spec earlier = tags
     for slot in id.slots_in(seen)..page_size {
-      if page.values[slot] is some(value) and keep(id.tag_at(slot)) {
-        found.push((page.places[slot], id.tag_at(slot), value))
+      invariant every tag: Tag {
+        tags.has(tag)
+          == (earlier.has(tag)
+            or (@has(tag)
+              and not seen.has(tag)
+              and keep(tag)
+              and page_of(tag) == id
+              and slot_of(tag) < slot))
       }
+
+      if page.values[slot] is not none and keep(id.tag_at(slot)) { tags.push(id.tag_at(slot)) }
     }
   }
 
-  in_order(found)
+  @in_order(tags)
 }
 
-fn in_order<V: Owned>(take found: List<(Size, Tag, Frozen<V>)>) -> Map<Tag, Frozen<V>> {
-  found.sort_by(((place, _, _)) => place)
-  Map.of(found, ((_, tag, value)) => (tag, value))
+fn TagMap.in_order(self, tags: [Tag]) -> Map<Tag, Frozen<V>> {
+  claim every tag: Tag {
+    result.has(tag) == tags.has(tag)
+      and (not result.has(tag) or identical(@get(tag), result[tag].value))
+  }
+
+  var entries = Map<Tag, Frozen<V>>()
+  sorted = tags.sorted_by(tag => @place_of(tag))
+  for at, tag in sorted {
+    invariant every done: Tag {
+      entries.has(done) == sorted[..at].has(done)
+        and (not entries.has(done) or identical(@get(done), entries[done].value))
+    }
+
+    entries[tag] = @pages[page_of(tag)].values[slot_of(tag)] else panic("the map has those tags")
+  }
+
+  entries
 }
+
+fn TagMap.place_of(self, tag: Tag) -> Size { @pages[page_of(tag)].places[slot_of(tag)] }
 
 pub fn TagMap.beyond(self, seen: Version) -> Map<Tag, Frozen<V>> { @filter_beyond(seen, _ => true) }
 
@@ -164,19 +215,17 @@ pub fn TagMap.count_beyond(self, seen: Version) -> Int {
 // The entries that a later state of this map no longer has, in order. It mustn't have gained any
 // tag that `seen` has, so a page of those is unchanged if its size is.
 pub fn TagMap.lost_by(self, later: TagMap<V>, seen: Version) -> Map<Tag, Frozen<V>> {
-  var found = List<(Size, Tag, Frozen<V>)>()
+  var lost = List<Tag>()
   for id, page in @pages {
     kept = later.pages.get(id)
     if id.slots_in(seen) == page_size and kept?.size == page.size { continue }
     for slot in 0..page_size {
       if kept is some(same) and same.values[slot] is not none { continue }
-      if page.values[slot] is some(value) {
-        found.push((page.places[slot], id.tag_at(slot), value))
-      }
+      if page.values[slot] is not none { lost.push(id.tag_at(slot)) }
     }
   }
 
-  in_order(found)
+  @in_order(lost)
 }
 
 // A copy that has every entry whose tag `seen` lacks. It also has the others on those entries'
