@@ -34,7 +34,8 @@ A device is *enrolled* from the `devices` line or its `enroll` step, until its `
 - A message can't be redirected to a retired device, even if its sender hasn't heard of the retirement,
   or it's the present recipient.
 - A device is only said to ignore a removed pick if the sender lacked its acknowledgment of that pick.
-  A newcomer that gets a redirected message isn't said to ignore those that the message left out.
+  A newcomer that the sender hadn't heard of, and that gets the message by a `redirect`, isn't said to
+  ignore those that every other device had acknowledged.
 - `simulate` counts a message as lost if it never arrived, even because its recipient was away or
   refused it, and counts each arrival after a message's first as a repeat.
 - `simulate`'s counts of changes, messages, faults and tombstones take in the retired devices too.
@@ -42,4 +43,6 @@ A device is *enrolled* from the `devices` line or its `enroll` step, until its `
 - A made-up run spaces its enrollments evenly, and its retirements too. If the studio is away when
   one is due, it comes back for it. A retirement waits while there is no client to retire.
 - Newcomers in a made-up run carry on the numbering: `client4`, `client5` and so on.
+- A `#` and a digit after the photo is the mistake that's told, even if the line's device is wrong too.
+  With no photo, as in `pick ann #12`, it's a comment, and the mistake is that the photo is missing.
 - `play` stops at a script's first mistake, after it has told the steps before it.

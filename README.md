@@ -15,7 +15,8 @@ partway through, and one that is lost can be retired.
 step over the run. A made-up run ends with every device coming back and the enrolled ones catching
 up, and only then do the last delayed messages arrive. `simulate` then checks that every enrolled
 device holds just the picks that the changes that count leave standing, and no tombstones. If not, the
-run hasn't converged, and it names each pick that a device lacks or shouldn't have.
+run hasn't converged, and it names each pick that a device lacks or shouldn't have. A retired device
+may end with other favorites, and with tombstones.
 
 A script has one step on each line. Names are single words, and a word that begins with `#` starts a
 comment. But on a `pick` or `unpick` line, it's a mistake if the word right after the photo begins with
@@ -68,21 +69,37 @@ The rules are in src/device.stet, which knows nothing of the simulation.
 - Those counts are also the acknowledgments. Every message has its sender's, and passes on all that
   the sender has heard from others, so clients who only ever meet the studio still lose their
   tombstones.
-- A message leaves out the picks that every device has acknowledged, and has all else that its sender
-  holds, so it can be redirected to any enrolled device. `send` only counts the picks and tombstones
-  that the recipient hasn't acknowledged, so a redirected message may bring more than `send` said.
+- A message offers all that its sender holds, but for the picks that every device has acknowledged, so
+  it can be redirected to any enrolled device. `send` only counts the picks and tombstones that the
+  recipient hasn't acknowledged, so a redirected message may bring more than `send` said.
+- Picks and tombstones are kept in pages, each for 32 of one device's tags (src/tag_map.stet). A message
+  shares its sender's pages until they change, and its recipient passes over those that it has seen.
 - A tombstone waits for the devices that its holder has heard are enrolled, and hasn't heard are
   retired. That's safe for a newcomer, which starts as a copy of the studio: the studio either
   acknowledged the removal before it made the copy, or its acknowledgment comes with the news.
 - Picks, tombstones, acknowledgments and news are all on a device's disk, so a crash loses none of them.
   The simulation assumes that a save is all or nothing, and that a disk is never lost or rolled back.
 
-It's made for tens of devices. With 30 devices and 5,000 photos, `simulate` takes up to a minute for a
-million ticks, and `play` takes about seven times as long to tell them. Memory grows with the cube of
-the number of devices: 500 take over 1 GB, and 800 over 5 GB. Nobody acknowledges a retired device's
-removals for long, so it piles up tombstones and slows a long run down: with `--enroll 3 --retire 3`,
-200,000 ticks take 3 seconds, and twice as many take four times as long. While one device lags behind,
-each message in flight holds what it lacks: 2,000 messages at once, with 3,000 such picks, take 700 MB.
+It's made for tens of devices. These are rough times and sizes:
+
+| Job | Time | Memory |
+|-|-|-|
+| `simulate --devices 30 --photos 5000 --ticks 1000000` | 20 s | 60 MB |
+| `play` of that run's script | 45 s | 60 MB |
+| The same `simulate` with `--loss 100` | 10 s | 760 MB |
+| `simulate --loss 100 --ticks 400000` | 2 s | 30 MB |
+| `simulate --enroll 3 --retire 3 --ticks 400000` | 1 s | 5 MB |
+| 30 devices `settle` after each of 5,000 picks | 1 s | 40 MB |
+| The same for 5,000 removals, with one device away | 2 s | 50 MB |
+| 6,000 messages stay in flight, sent during 3,000 picks that one device lacks | 0.1 s | 30 MB |
+| 2,000 do, sent after those picks | 0.1 s | 16 MB |
+
+Some costs grow faster than the job:
+- Twice as long a blackout takes about four times as long, and longer if it's over very few photos: with
+  `--photos 1`, those 400,000 ticks take 12 seconds.
+- A message in flight takes 2 or 3 bytes for each change that some device lacks. So twice as many
+  messages, during twice as many such picks, take up to four times the memory.
+- Memory grows with the cube of the number of devices: 500 take over 1 GB, and 800 over 5 GB.
 
 ## What's proved
 
@@ -142,4 +159,7 @@ is checked at run time. That a save is all or nothing, and that no disk is lost,
   device's counts of what it has seen.
 - That a message stays in flight until `deliver` or `lose` names it, and is gone after that.
 - That each step of a script, other than `pick` and `unpick`, calls the right one of the proved rules.
-- Reading scripts, that no name is used twice, and all that is printed, including the order of the news.
+- Reading scripts, including that a photo's name is never cut short before a `#` and a digit, and that
+  no name is used twice.
+- All that is printed, including the order of the news, of tombstones and of ignored picks.
+- Time and memory.

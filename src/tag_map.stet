@@ -6,12 +6,12 @@ import ./version { DeviceId, Tag, Version }
 const page_size = 32
 
 // A page has a slot for each of a run of one device's tags. So a Version has most pages whole or
-// not at all, and they can be passed over.
+// not at all, and they can be passed over. `skipped` is how many of the device's tags come earlier.
 data PageId { device: DeviceId, skipped: Size }
 
 type Slot = Int where 0 <= it < page_size
 
-// Entries are listed in order of place.
+// Entries are listed in order of place, and not of slot. `size` is how many slots have a value.
 data Page<V: Owned> { values: [Frozen<V>?; page_size], places: [Size; page_size], size: Size = 0 }
 
 pub type TagMap<V: Copy + Owned> {
