@@ -317,6 +317,14 @@ pub fn Network.unpick(edit self, id: DeviceId, photo: Str) -> Tag? {
   removal = try @devices[id].unpick(photo)
   @history = proof_only(@history.with_removal(removal, Removal { photo, held: ledger.picks }))
   prove not before.history.has(removal)
+
+  // A tombstone only goes if every peer has seen its removal.
+  prove every peer in 0..@devices.size, tag: Tag {
+    if peer != id and not @devices[id].retired.has(peer) and @devices[id].is_settled(tag) {
+      before.devices[peer].ledger.seen.has(tag)
+    }
+  }
+
   proof one_device_steps(before.history, @history, id, before.devices, @devices)
   removal
 }

@@ -120,6 +120,19 @@ fn Simulation.take_step(edit self, step: Step) {
         }
       }
 
+      spec studio = @network.devices[studio_id].ledger
+      prove every tag: Tag {
+        if picks.has(tag) {
+          is_listed_in(picks, studio.seen, tag) == @network.history.is_removed(studio.seen, tag)
+        }
+      }
+
+      prove every tag: Tag {
+        if before.network.history.is_removed(before.network.devices[studio_id].ledger.seen, tag) {
+          @network.history.is_removed(studio.seen, tag)
+        }
+      }
+
       forget_removed(edit picks, @network.devices[studio_id].ledger.seen)
     }
     (:deliver(id) | :repeat(id), :done) => {
