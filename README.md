@@ -21,18 +21,19 @@ may end with other favorites, and with tombstones.
 A script has one step on each line. Names are single words, and a word that begins with `#` starts a
 comment. But on a `pick` or `unpick` line, it's a mistake if the word right after the photo begins with
 `#` and a digit from 0 to 9, as in `pick ann IMG #12`. Write `IMG#12` for a name, or `IMG # 12` for a
-comment. With no file, `play` reads standard input, so you can type the steps.
+comment. With no file, `play` reads standard input, so you can type the steps. It stops at a script's
+first mistake, after it has told the steps before it.
 
 | Step | What happens |
 |-|-|
 | `devices NAME...` | Enrolls the first devices. It comes first, and its first name is the photographer's device, the *studio*. |
 | `enroll NAME` | The studio, running and online, enrolls a newcomer, which starts with all that the studio holds and has heard. A name can never be used again. |
 | `retire DEVICE` | The studio, running but online or not, retires another device. |
-| `pick DEVICE PHOTO`, `unpick DEVICE PHOTO` | Someone changes their favorites, online or not. |
+| `pick DEVICE PHOTO`, `unpick DEVICE PHOTO` | Someone changes their favorites, online or not. Unpicking a photo that isn't a favorite on that device does nothing, and leaves no tombstone. |
 | `send FROM TO` | Puts a message in flight, where it stays until a step names it. The first is number 1. |
 | `deliver N`, `lose N` | The message arrives, or never does. It's also lost if it finds its recipient offline or crashed, and refused if the recipient has heard that its sender is retired. |
 | `repeat N` | A copy arrives, and the message stays in flight. |
-| `redirect N DEVICE` | The message now goes to DEVICE, and keeps its number and its sender. No device needs to be running or online. DEVICE can't be retired, or be the sender. |
+| `redirect N DEVICE` | The message now goes to DEVICE, and keeps its number and its sender. No device needs to be running or online. DEVICE can't be the sender. Nor can it be retired, even if the sender hasn't heard so, or it's the present recipient. |
 | `offline DEVICE`, `online DEVICE` | The device leaves the network, or comes back. |
 | `crash DEVICE`, `restart DEVICE` | The device stops, so nobody can pick on it, or starts again from its disk. |
 | `sync A B` | Two devices catch up with each other, with no faults. |
