@@ -32,8 +32,10 @@ test "a mistake stops the script, and names its line" with scenarios {
 test "an empty script does nothing, and a missing one is an error" with scenarios {
   with_tool(() => {
     expect run_command("play", input: "") == CommandResult {}
-    expect run_command("play x")
-      == CommandResult { exit_code: 2, stderr: "proofsync: \"x\": no such file or folder\n" }
+    expect run_command("play missing.txt") == CommandResult {
+      exit_code: 2,
+      stderr: "proofsync: \"missing.txt\": no such file or folder\n",
+    }
   })
 }
 
@@ -238,5 +240,153 @@ test "a proof's number that stands apart from its name is a mistake" with scenar
   with_tool(() => {
     expect run_command("play", input: "devices studio ann\n{steps}")
       == CommandResult { exit_code: 1, stdout: told, stderr: "proofsync: {mistake}\n" }
+  })
+}
+
+test "a script in a file is played, and a pick that was made offline beats a removal"
+    with scenarios {
+  script = """
+    devices studio ann
+    pick studio veil
+    sync studio ann
+    offline ann
+    pick ann veil
+    unpick studio veil
+    show
+    online ann
+    sync ann studio
+    show
+
+    """
+  told = """
+    studio picks veil (studio:1)
+    studio and ann sync
+      ann gains veil
+    ann goes offline
+    ann picks veil (ann:1)
+    studio unpicks veil (studio:2)
+    the state is now:
+      studio: no favorites
+        tombstone studio:2 for veil waits for ann
+      ann (offline): veil
+    ann comes online
+    ann and studio sync
+      studio gains veil
+      studio discards tombstone studio:2
+    the state is now:
+      studio: veil
+      ann: veil
+
+    """
+  with_tool(() => {
+    scenarios.write_file("scripts/train.txt", script)
+    expect run_command("play scripts/train.txt") == CommandResult { stdout: told }
+  })
+}
+
+test "steps that come to nothing are told, but a pick on a crashed device is a mistake"
+    with scenarios {
+  script = """
+    devices studio ann
+    unpick ann veil
+    pick studio veil
+    send studio ann
+    offline ann
+    crash ann
+    restart ann
+    repeat 1
+    online ann
+    crash ann
+    deliver 1
+    show
+    pick ann cake
+
+    """
+  told = """
+    ann has no pick of veil to remove
+    studio picks veil (studio:1)
+    studio sends message 1 to ann, with 1 pick and 0 tombstones
+    ann goes offline
+    ann crashes
+    ann restarts
+    a copy of message 1 is lost, since ann is away
+    ann comes online
+    ann crashes
+    message 1 is lost, since ann is away
+    the state is now:
+      studio: veil
+      ann (crashed): no favorites
+
+    """
+  with_tool(() => {
+    expect run_command("play", input: script) == CommandResult {
+      exit_code: 1,
+      stdout: told,
+      stderr: "proofsync: line 13: ann has crashed, and hasn't restarted\n",
+    }
+  })
+}
+
+test "a short run that enrolls and retires has the script and the summary that it always has"
+    with scenarios {
+  options = "--seed 3 --devices 2 --photos 1 --ticks 16 --enroll 1 --retire 1"
+  script = """
+    devices studio client1
+    send client1 studio
+    send client1 studio
+    lose 2
+    send studio client1
+    pick client1 IMG_0001
+    unpick client1 IMG_0001
+    send client1 studio
+    deliver 1
+    send client1 studio
+    send studio client1
+    enroll client2
+    pick studio IMG_0001
+    send studio client2
+    pick client2 IMG_0001
+    send client2 client1
+    deliver 4
+    deliver 5
+    deliver 6
+    deliver 8
+    send client1 client2
+    send client2 studio
+    deliver 7
+    send studio client2
+    retire client2
+    deliver 9
+    send client1 studio
+    pick studio IMG_0001
+    send client1 client2
+    repeat 10
+    unpick client2 IMG_0001
+    send client2 studio
+    deliver 11
+    send client2 client1
+    settle
+    deliver 3
+    deliver 10
+    deliver 12
+    deliver 13
+    deliver 14
+    deliver 15
+    show
+
+    """
+  summary = """
+    changes:     4 picked, 2 removed
+    messages:    15 sent, 4 lost, 0 repeated
+    devices:     0 crashed, 0 went offline
+    stale picks: 1 ignored
+    tombstones:  at most 2 on one device
+    All enrolled devices agree on 1 favorite, and have no tombstones left.
+      IMG_0001
+
+    """
+  with_tool(() => {
+    expect run_command("script {options}") == CommandResult { stdout: script }
+    expect run_command("simulate {options}") == CommandResult { stdout: summary }
   })
 }

@@ -718,3 +718,133 @@ test "a pick or a removal is of the whole name that was typed, or is refused" (
     expect player.play(line) fails Mistake { message: "expected {verb} DEVICE PHOTO" }
   }
 }
+
+test "ignored picks are told in the sender's order, where the last took a removed one's place" {
+  script = """
+    devices studio ann ben
+    pick ann arch
+    pick ann bride
+    pick ann cake
+    pick ann dance
+    unpick ann arch
+    send ann ben
+    unpick ann cake
+    unpick ann bride
+    unpick ann dance
+    sync ann ben
+    deliver 1
+    """
+  expect transcript(script) == """
+    ann picks arch (ann:1)
+    ann picks bride (ann:2)
+    ann picks cake (ann:3)
+    ann picks dance (ann:4)
+    ann unpicks arch (ann:5)
+    ann sends message 1 to ben, with 3 picks and 1 tombstone
+    ann unpicks cake (ann:6)
+    ann unpicks bride (ann:7)
+    ann unpicks dance (ann:8)
+    ann and ben sync
+      ben stores tombstone ann:5
+      ben stores tombstone ann:6
+      ben stores tombstone ann:7
+      ben stores tombstone ann:8
+    message 1 reaches ben
+      ben ignores pick ann:4 of dance, which was removed
+      ben ignores pick ann:2 of bride, which was removed
+      ben ignores pick ann:3 of cake, which was removed
+    """
+}
+
+test "a redirect offers a newcomer none of the picks that all the others had acknowledged" {
+  script = """
+    devices studio ann
+    pick ann veil
+    settle
+    pick ann cake
+    send ann studio
+    unpick ann veil
+    unpick ann cake
+    settle
+    enroll cy
+    redirect 1 cy
+    deliver 1
+    show
+    """
+  expect transcript(script) == """
+    ann picks veil (ann:1)
+    the reachable devices catch up
+      studio gains veil
+    ann picks cake (ann:2)
+    ann sends message 1 to studio, with 1 pick and 0 tombstones
+    ann unpicks veil (ann:3)
+    ann unpicks cake (ann:4)
+    the reachable devices catch up
+      studio loses veil
+      ann discards tombstone ann:3
+      ann discards tombstone ann:4
+    studio enrolls cy
+    message 1 from ann now goes to cy
+    message 1 reaches cy
+      cy ignores pick ann:2 of cake, which was removed
+    the state is now:
+      studio: no favorites
+      ann: no favorites
+      cy: no favorites
+    """
+}
+
+// A page holds 32 of a device's tags (tag_map.stet), so cake ends Ann's first and rings begins her
+// next.
+test "messages count and bring the right picks on both sides of a page's edge" {
+  veils = "pick ann veil\n".repeat(31)
+  veils_told = List.filled_by(31, at => "ann picks veil (ann:{at + 1})\n").join("")
+  rest = """
+    settle
+    pick ann cake
+    pick ann rings
+    sync ann studio
+    unpick ann cake
+    pick ann veil
+    send ann studio
+    send ann ben
+    deliver 2
+    deliver 1
+    unpick ben veil
+    settle
+    show
+    """
+  rest_told = """
+    the reachable devices catch up
+      studio gains veil
+      ben gains veil
+    ann picks cake (ann:32)
+    ann picks rings (ann:33)
+    ann and studio sync
+      studio gains cake
+      studio gains rings
+    ann unpicks cake (ann:34)
+    ann picks veil (ann:35)
+    ann sends message 1 to studio, with 1 pick and 1 tombstone
+    ann sends message 2 to ben, with 2 picks and 1 tombstone
+    message 2 reaches ben
+      ben gains rings
+      ben stores tombstone ann:34
+    message 1 reaches studio
+      studio loses cake
+      studio stores tombstone ann:34
+    ben unpicks veil (ben:1)
+    the reachable devices catch up
+      studio loses veil
+      studio discards tombstone ann:34
+      ann loses veil
+      ann discards tombstone ann:34
+      ben discards tombstone ann:34
+      ben discards tombstone ben:1
+    the state is now:
+      studio: rings
+      ann: rings
+      ben: rings
+    """
+  expect transcript("devices studio ann ben\n{veils}{rest}") == veils_told + rest_told
+}
