@@ -1,25 +1,27 @@
 // The sync rules that each device follows. Nothing here knows about the simulated network.
-import ./pick_index { PickIndex }
+import ./picks { Photo, Picks }
 import ./tag_map { TagMap }
 import ./version { DeviceId, Tag, Version, studio_id }
-
-pub type Photo = Text
 
 // The record of one removal. It names the picks that its device held at the time, so it can't
 // touch a pick that was made elsewhere meanwhile.
 pub data Tombstone { photo: Photo, tags: Set<Tag> }
 
-// A copy shares its picks and tombstones with the original, so it's cheap to make and to keep.
+// What a device has heard of people's choices.
 pub data Ledger {
   // Every pick and removal that the device has heard of, including those it no longer stores.
   seen: Version,
 
   // The picks that haven't been removed. A photo is a favorite while it has at least one.
-  picks: TagMap<Photo>,
+  picks: Picks,
 
   // Each is under the tag of its removal.
   tombstones: TagMap<Tombstone>,
 }
+
+// A ledger as it was at one moment. It shares its picks and tombstones with the ledger, so it's
+// cheap to make and to keep.
+pub data Snapshot { seen: Version, picks: TagMap<Photo>, tombstones: TagMap<Tombstone> }
 
 // A message stands alone, so it can be lost, repeated, redirected or overtaken by a later one.
 pub data Message {
@@ -29,7 +31,7 @@ pub data Message {
   // The sender's ledger, which may lack picks that are `settled`. Its `seen` is whole, and is the
   // sender's own acknowledgment. Whoever gets it takes on all of `seen`, so leaving out what only
   // `to` has acknowledged would give any other device gaps that nothing ever fills.
-  news: Ledger,
+  news: Snapshot,
 
   // The changes that every device has acknowledged, which the message offers to nobody.
   settled: Version,
@@ -47,7 +49,6 @@ pub data Message {
 pub type Device {
   pub readonly id: DeviceId,
   pub readonly ledger: Ledger,
-  pub readonly index: PickIndex = PickIndex.new(),
 
   // For each device that this one has heard of, the changes that it's known to have seen. The
   // studio gives out ids in order, so those devices are always the first so many.
@@ -56,10 +57,13 @@ pub type Device {
   // The devices that this one has heard are retired.
   pub readonly retired: Set<DeviceId> = Set(),
 }
-  claim @index.fits(@ledger.picks)
 
 pub fn Ledger.new() -> Ledger {
-  Ledger { seen: Version.new(), picks: TagMap.new(), tombstones: TagMap.new() }
+  Ledger { seen: Version.new(), picks: Picks.new(), tombstones: TagMap.new() }
+}
+
+pub fn Ledger.snapshot(self) -> Snapshot {
+  Snapshot { seen: @seen, picks: @picks.by_tag, tombstones: @tombstones }
 }
 
 // The changes that the sender knew the recipient had seen, and so only included in case the message
@@ -106,7 +110,7 @@ pub fn Device.pick(edit self, photo: Str) -> Tag {
   claim @id == old @id and identical(@acks, old @acks) and identical(@retired, old @retired)
 
   tag = @ledger.seen.add_next(@id)
-  @index.add(edit @ledger.picks, tag, Frozen.of(photo))
+  @ledger.picks.add(tag, Frozen.of(photo))
   tag
 }
 
@@ -145,11 +149,11 @@ pub fn Device.unpick(edit self, photo: Str) -> Tag? {
 
   claim @id == old @id and identical(@acks, old @acks) and identical(@retired, old @retired)
 
-  tags = @index.tags_of(photo)
+  tags = @ledger.picks.tags_of(photo)
   if tags.is_empty() { return none }
 
   removal = @ledger.seen.add_next(@id)
-  @ledger.bury(removal, Frozen.of(Tombstone { photo, tags }), edit @index)
+  @ledger.bury(removal, Frozen.of(Tombstone { photo, tags }))
   @discard_tombstones()  // A device that is enrolled alone has nobody to wait for.
   removal
 }
@@ -212,7 +216,8 @@ pub fn Device.message_for(self, peer: DeviceId) -> Message {
   }
 
   settled = if @has_heard_of(peer) { @acked_by_all() } else { Version.new() }
-  news = Ledger { ..@ledger, picks: @ledger.picks.pages_beyond(settled) }
+  picks = @ledger.picks.by_tag.pages_beyond(settled)
+  news = Snapshot { seen: @ledger.seen, picks, tombstones: @ledger.tombstones }
   Message { from: @id, to: peer, news, settled, acks: @acks, retired: @retired }
 }
 
@@ -248,7 +253,7 @@ pub fn Device.receive(edit self, message: Message) {
   }
 
   @retired.add_all(message.retired)
-  @ledger.merge(message.news, edit @index)
+  @ledger.merge(message.news)
   @acks.grow_to(message.acks.size, Version.new())
   for peer, acked in message.acks { @acks[peer].add_all(acked) }
   @acks[message.from].add_all(message.news.seen)
@@ -295,22 +300,18 @@ fn Device.discard_tombstones(edit self) {
 
 // Only takes the changes that this ledger has never seen. A pick that it has seen and no longer
 // holds was removed, so an old message can't bring it back, with or without its tombstone.
-fn Ledger.merge(edit self, news: Ledger, edit index: PickIndex) {
-  proved require index.fits(@picks)
-  claim index.fits(@picks)
+fn Ledger.merge(edit self, news: Snapshot) {
   claim @has_merged_picks(old self, news) and @has_tombstones_from(old self, news)
   claim every tag: Tag {
     @tombstones.has(tag) == ((old self).tombstones.has(tag) or (old self).gets_tombstone(news, tag))
   }
 
-  @take_new_picks(news, edit index)
-  @take_new_tombstones(news, edit index)
+  @take_new_picks(news)
+  @take_new_tombstones(news)
   @seen.add_all(news.seen)
 }
 
-fn Ledger.take_new_picks(edit self, news: Ledger, edit index: PickIndex) {
-  proved require index.fits(@picks)
-  claim index.fits(@picks)
+fn Ledger.take_new_picks(edit self, news: Snapshot) {
   claim every tag: Tag {
     @picks.get(tag)
       == if news.picks.has(tag) and not @seen.has(tag) {
@@ -322,7 +323,6 @@ fn Ledger.take_new_picks(edit self, news: Ledger, edit index: PickIndex) {
 
   unseen = news.picks.beyond(@seen)
   for tag, photo in unseen {
-    invariant index.fits(@picks)
     invariant every done: Tag {
       @picks.get(done)
         == if unseen.has(done) and not _rest.has(done) {
@@ -332,13 +332,11 @@ fn Ledger.take_new_picks(edit self, news: Ledger, edit index: PickIndex) {
         }
     }
 
-    index.add(edit @picks, tag, photo)
+    @picks.add(tag, photo)
   }
 }
 
-fn Ledger.take_new_tombstones(edit self, news: Ledger, edit index: PickIndex) {
-  proved require index.fits(@picks)
-  claim index.fits(@picks)
+fn Ledger.take_new_tombstones(edit self, news: Snapshot) {
   spec before = old self
   claim every tag: Tag {
     @picks.get(tag)
@@ -353,7 +351,7 @@ fn Ledger.take_new_tombstones(edit self, news: Ledger, edit index: PickIndex) {
 
   unseen = news.tombstones.beyond(@seen)
   for removal, tombstone in unseen {
-    invariant identical(@seen, before.seen) and index.fits(@picks)
+    invariant identical(@seen, before.seen)
     invariant every tag: Tag {
       @picks.get(tag) == before.picks.get(tag)
         or (not @picks.has(tag) and before.learns_of_removal(news, tag))
@@ -379,13 +377,11 @@ fn Ledger.take_new_tombstones(edit self, news: Ledger, edit index: PickIndex) {
         }
     }
 
-    @bury(removal, tombstone, edit index)
+    @bury(removal, tombstone)
   }
 }
 
-fn Ledger.bury(edit self, removal: Tag, take tombstone: Frozen<Tombstone>, edit index: PickIndex) {
-  proved require index.fits(@picks)
-  claim index.fits(@picks)
+fn Ledger.bury(edit self, removal: Tag, take tombstone: Frozen<Tombstone>) {
   claim every tag: Tag {
     @picks.get(tag) == if (old tombstone).tags.has(tag) { none } else { (old @picks).get(tag) }
   }
@@ -401,13 +397,12 @@ fn Ledger.bury(edit self, removal: Tag, take tombstone: Frozen<Tombstone>, edit 
 
   tags = tombstone.tags
   for tag in tags {
-    invariant index.fits(@picks)
     invariant every done: Tag {
       @picks.get(done)
         == if tags.has(done) and not _rest.has(done) { none } else { (old @picks).get(done) }
     }
 
-    index.remove(edit @picks, tag)
+    @picks.remove(tag)
   }
 
   @tombstones.put(removal, tombstone)
@@ -454,19 +449,23 @@ pub spec fn Ledger.holds(self, photo: Str) -> Bool {
   any tag: Tag { @picks.get(tag) == photo }
 }
 
-// Whether the ledger holds that removal's tombstone, and it names that pick.
-pub spec fn Ledger.buries(self, removal: Tag, pick: Tag) -> Bool {
+// Whether the snapshot has that removal's tombstone, and it names that pick.
+pub spec fn Snapshot.buries(self, removal: Tag, pick: Tag) -> Bool {
   @tombstones.get(removal) is some(tombstone) and tombstone.tags.has(pick)
 }
 
+pub spec fn Ledger.buries(self, removal: Tag, pick: Tag) -> Bool {
+  @snapshot().buries(removal, pick)
+}
+
 // Whether `news` has a tombstone for that pick that is new to this ledger.
-pub spec fn Ledger.learns_of_removal(self, news: Ledger, pick: Tag) -> Bool {
+pub spec fn Ledger.learns_of_removal(self, news: Snapshot, pick: Tag) -> Bool {
   any removal: Tag { not @seen.has(removal) and news.buries(removal, pick) }
 }
 
 // This ledger has seen all that both had. It has gained the new picks, and lost those that a new
 // tombstone names.
-pub spec fn Ledger.has_merged_picks(self, before: Ledger, news: Ledger) -> Bool {
+pub spec fn Ledger.has_merged_picks(self, before: Ledger, news: Snapshot) -> Bool {
   every tag: Tag {
     @seen.has(tag) == (before.seen.has(tag) or news.seen.has(tag))
       and @picks.get(tag)
@@ -480,12 +479,12 @@ pub spec fn Ledger.has_merged_picks(self, before: Ledger, news: Ledger) -> Bool 
   }
 }
 
-pub spec fn Ledger.gets_tombstone(self, news: Ledger, removal: Tag) -> Bool {
+pub spec fn Ledger.gets_tombstone(self, news: Snapshot, removal: Tag) -> Bool {
   news.tombstones.has(removal) and not @seen.has(removal)
 }
 
 // Each tombstone here names the same picks as the one that it came from.
-pub spec fn Ledger.has_tombstones_from(self, before: Ledger, news: Ledger) -> Bool {
+pub spec fn Ledger.has_tombstones_from(self, before: Ledger, news: Snapshot) -> Bool {
   every removal: Tag, pick: Tag {
     if @tombstones.has(removal) {
       @buries(removal, pick)

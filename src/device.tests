@@ -93,7 +93,7 @@ test "what a message's recipient has acknowledged is spare, and is left out once
   _ = ann.pick("rings")
   expect offered(ann.message_for(ben.id)) == (["rings"], [])
   expect offered(ann.message_for(cy.id)) == (["veil", "rings"], ["cake"])
-  expect ann.message_for(ben.id).news == ann.ledger
+  expect ann.message_for(ben.id).news == ann.ledger.snapshot()
 
   if each(true, false) {
     tell(ben, edit cy)

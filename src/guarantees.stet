@@ -1,9 +1,9 @@
 // The rules in NOTES.md that can be read off the network's state. Each is proved for every Network,
 // and so after any run of steps, with any number of devices. The rules about a single step are
 // claims on Network and its methods.
-import ./device { Photo }
 import ./history { have_seen_the_same }
 import ./network { Network }
+import ./picks { Photo }
 import ./version { DeviceId, Tag }
 
 // A device that has heard of a pick holds it, unless it has also heard of a removal by someone who

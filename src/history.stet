@@ -1,6 +1,7 @@
 // Only proofs use this module. It has a record of all that people have done, which no device holds,
 // and says when a device or a message is true to that record.
-import ./device { Device, Ledger, Message, Photo }
+import ./device { Device, Message, Snapshot }
+import ./picks { Photo }
 import ./tag_map { TagMap }
 import ./version { Tag, Version, studio_id }
 
@@ -38,7 +39,7 @@ pub spec fn History.standing_photo(self, pick: Tag) -> Photo? {
 }
 
 // The ledger has nothing that didn't happen, and no pick whose removal it has seen.
-pub spec fn History.backs(self, ledger: Ledger) -> Bool {
+pub spec fn History.backs(self, ledger: Snapshot) -> Bool {
   (every tag: Tag {
     if ledger.seen.has(tag) { @has(tag) }
   })
@@ -61,14 +62,14 @@ pub spec fn History.backs(self, ledger: Ledger) -> Bool {
 }
 
 // If the ledger has seen that pick, it holds it, unless it has also seen it removed.
-pub spec fn History.accounts_for(self, ledger: Ledger, pick: Tag) -> Bool {
+pub spec fn History.accounts_for(self, ledger: Snapshot, pick: Tag) -> Bool {
   not (ledger.seen.has(pick) and @picks.has(pick))
     or ledger.picks.has(pick)
     or @is_removed(ledger.seen, pick)
 }
 
 // The ledger has a tombstone for each removal that it has seen and the peer hasn't.
-pub spec fn History.keeps_tombstones(self, ledger: Ledger, peer: Version) -> Bool {
+pub spec fn History.keeps_tombstones(self, ledger: Snapshot, peer: Version) -> Bool {
   every removal: Tag {
     if @removals.has(removal) and ledger.seen.has(removal) and not peer.has(removal) {
       ledger.tombstones.has(removal)
@@ -95,12 +96,12 @@ pub spec fn are_true(acks: [Version], devices: [Device]) -> Bool {
 }
 
 pub spec fn History.fits_device(self, device: Device, devices: [Device]) -> Bool {
-  @backs(device.ledger)
-    and (every pick: Tag { @accounts_for(device.ledger, pick) })
+  @backs(device.ledger.snapshot())
+    and (every pick: Tag { @accounts_for(device.ledger.snapshot(), pick) })
     and (every peer in 0..devices.size {
       peer == device.id
         or device.retired.has(peer)
-        or @keeps_tombstones(device.ledger, devices[peer].ledger.seen)
+        or @keeps_tombstones(device.ledger.snapshot(), devices[peer].ledger.seen)
     })
     and are_true(device.acks, devices)
     and device.id < device.acks.size
@@ -111,7 +112,7 @@ pub spec fn History.fits_device(self, device: Device, devices: [Device]) -> Bool
 
 // The news leaves out only what the peer has seen. That stays true however late it arrives, because
 // a device never forgets what it has seen.
-spec fn History.leaves_no_gaps(self, news: Ledger, peer: Version) -> Bool {
+spec fn History.leaves_no_gaps(self, news: Snapshot, peer: Version) -> Bool {
   (every pick: Tag { peer.has(pick) or @accounts_for(news, pick) })
     and @keeps_tombstones(news, peer)
 }
@@ -185,7 +186,9 @@ pub proof fn one_device_steps(
   }
 
   prove every other in 0..before.size { later.fits_device(after[other], after) } by {
-    if other != id { ledger_still_fits(history, later, before[other].ledger) }
+    if other != id {
+      ledger_still_fits(history, later, before[other].ledger.snapshot())
+    }
   }
 
   prove every message: Message {
@@ -195,7 +198,7 @@ pub proof fn one_device_steps(
   }
 }
 
-proof fn ledger_still_fits(history: History, later: History, ledger: Ledger) {
+proof fn ledger_still_fits(history: History, later: History, ledger: Snapshot) {
   require history.leads_to(later), history.backs(ledger)
   claim later.backs(ledger)
   claim every pick: Tag {

@@ -1,9 +1,10 @@
 // The devices and the messages between them. The caller decides what happens next, so any
 // message can be lost, repeated, redirected, or held back for as long as it likes.
-import ./device { Device, Message, Photo }
+import ./device { Device, Message }
 import ./history {
   History, Removal, empty_history, have_seen_the_same, is_within, one_device_steps,
 }
+import ./picks { Photo }
 import ./version { DeviceId, Tag, studio_id }
 
 // Messages are numbered from 1, in the order that they were sent.
@@ -303,7 +304,7 @@ pub fn Network.unpick(edit self, id: DeviceId, photo: Str) -> Tag? {
     not (old @history).has(removal)
       and identical(@history, (old @history).with_removal(removal, Removal {
         photo,
-        held: ledger.picks,
+        held: ledger.picks.by_tag,
       }))
   }
 
@@ -315,7 +316,8 @@ pub fn Network.unpick(edit self, id: DeviceId, photo: Str) -> Tag? {
   @check_running(id)
   spec before = self
   removal = try @devices[id].unpick(photo)
-  @history = proof_only(@history.with_removal(removal, Removal { photo, held: ledger.picks }))
+  @history =
+    proof_only(@history.with_removal(removal, Removal { photo, held: ledger.picks.by_tag }))
   prove not before.history.has(removal)
 
   // A tombstone only goes if every peer has seen its removal.

@@ -52,7 +52,7 @@ pub fn Player.play(edit self, line: [u8]) -> List<Text> {
 
 fn Stage.play(edit self, step: Step) -> List<Text> {
   listeners = @listeners(step)
-  before = listeners.map(id => copy @network.devices[id].ledger)
+  before = listeners.map(id => @network.devices[id].ledger.snapshot())
   unheard =
     listeners.map(id => @notices.filter(notice => not notice.has_reached(@network.devices[id])))
   ignored = @describe_stale_picks(step)
@@ -69,7 +69,7 @@ fn Stage.play(edit self, step: Step) -> List<Text> {
     id = @roster.size()
     @roster.add(name)
     @notices.push(:enrolled(id))
-    lines.append(describe_changes(name, Ledger.new(), @network.devices[id], @roster))
+    lines.append(describe_changes(name, Ledger.new().snapshot(), @network.devices[id], @roster))
   }
 
   if step is :retire(id) { @notices.push(:retired(id)) }

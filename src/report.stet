@@ -1,6 +1,7 @@
 // Describes the state of the network in words.
-import ./device { Device, Ledger, Photo }
+import ./device { Device, Snapshot }
 import ./network { Network }
+import ./picks { Photo }
 import ./script { Roster }
 import ./version { Tag }
 
@@ -45,24 +46,27 @@ fn describe_tombstones(device: Device, roster: Roster) -> List<Text> {
 
 // How a device's ledger has changed. Nothing that it had seen comes back, so what it has gained is
 // just what it hadn't seen, and there's no need to go through the rest.
-pub fn describe_changes(name: Str, before: Ledger, device: Device, roster: Roster) -> List<Text> {
+pub fn describe_changes(name: Str, before: Snapshot, device: Device, roster: Roster) -> List<Text> {
   after = device.ledger
 
   // How many more picks each photo has.
   var growth = Map<Photo, Int>()
-  for _, photo in after.picks.beyond(before.seen) { growth.get_or_insert(photo.value, 0) += 1 }
-  for _, photo in before.picks.lost_by(after.picks, before.seen) {
+  for _, photo in after.picks.by_tag.beyond(before.seen) {
+    growth.get_or_insert(photo.value, 0) += 1
+  }
+
+  for _, photo in before.picks.lost_by(after.picks.by_tag, before.seen) {
     growth.get_or_insert(photo.value, 0) -= 1
   }
 
   var lines = List<Text>()
   photos = growth.keys().sorted()
   for photo in photos {
-    if device.index.count(photo) == growth[photo] { lines.push("  {name} gains {photo}") }
+    if after.picks.count_of(photo) == growth[photo] { lines.push("  {name} gains {photo}") }
   }
 
   for photo in photos {
-    if device.index.count(photo) == 0 { lines.push("  {name} loses {photo}") }
+    if after.picks.count_of(photo) == 0 { lines.push("  {name} loses {photo}") }
   }
 
   for removal, _ in after.tombstones.beyond(before.seen) {

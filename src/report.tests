@@ -26,9 +26,9 @@ test "changes are to favorites and tombstones" {
   network.settle()
   _ = network.unpick(1, "veil")
   _ = network.pick(1, "cake")
-  first = network.devices[0].ledger
+  first = network.devices[0].ledger.snapshot()
   network.sync(0, 1)
-  second = network.devices[0].ledger
+  second = network.devices[0].ledger.snapshot()
   expect describe_changes("studio", first, network.devices[0], roster())
     == ["  studio gains cake", "  studio loses veil", "  studio stores tombstone ann:2"]
 

@@ -1,7 +1,7 @@
 // The language that drives the network: a line that enrolls the devices, then a step on each line.
-import ./device { Photo }
 import ./history { Removal }
 import ./network { MessageId, Network }
+import ./picks { Photo }
 import ./version { DeviceId, Tag }
 
 pub type Step =
@@ -158,7 +158,7 @@ pub fn Step.run(self, edit network: Network) -> Outcome {
       :pick(_, photo) => identical(network.history, before.history.with_pick(tag, photo))
       :unpick(id, photo) => identical(network.history, before.history.with_removal(tag, Removal {
         photo,
-        held: before.devices[id].ledger.picks,
+        held: before.devices[id].ledger.picks.by_tag,
       }))
       else => false
     }

@@ -1,7 +1,7 @@
 // Runs a made-up script without telling each step, and sums it up.
 import ./chaos { Plan }
-import ./device { Photo }
 import ./network { MessageId, Network }
+import ./picks { Photo }
 import ./report { describe_network, tag_name }
 import ./script { Step }
 import ./version { DeviceId, Tag, Version, studio_id }
