@@ -15,8 +15,10 @@ pub data Ledger {
   // The picks that haven't been removed. A photo is a favorite while it has at least one.
   picks: Picks,
 
-  // Each is under the tag of its removal.
+  // Each is under the tag of its removal. They're told in the order that they were stored, so one's
+  // place is the count of all that came before it.
   tombstones: TagMap<Tombstone>,
+  tombstones_ever_stored: Size = 0,
 }
 
 // A ledger as it was at one moment. It shares its picks and tombstones with the ledger, so it's
@@ -405,7 +407,8 @@ fn Ledger.bury(edit self, removal: Tag, take tombstone: Frozen<Tombstone>) {
     @picks.remove(tag)
   }
 
-  @tombstones.put(removal, tombstone)
+  @tombstones.put(removal, tombstone, @tombstones_ever_stored)
+  @tombstones_ever_stored += 1
 }
 
 // The rest of this file defines the terms that the claims above use.

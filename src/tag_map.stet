@@ -1,5 +1,6 @@
 // A map from tags, whose copies share what they have in common. Each message in flight keeps such a
-// copy of what its sender held.
+// copy of what its sender held. Its owner gives each entry a place, and it lists them in that
+// order.
 import ./version { DeviceId, Tag, Version }
 
 // A copy costs a pointer for each page, and a change to a page that is shared costs a copy of it.
@@ -11,13 +12,12 @@ data PageId { device: DeviceId, skipped: Size }
 
 type Slot = Int where 0 <= it < page_size
 
-// Entries are listed in order of place, and not of slot. `size` is how many slots have a value.
+// `size` is how many slots have a value.
 data Page<V: Owned> { values: [Frozen<V>?; page_size], places: [Size; page_size], size: Size = 0 }
 
 pub type TagMap<V: Copy + Owned> {
   pages: Map<PageId, Frozen<Page<V>>> = Map(),
   pub readonly size: Size = 0,
-  next_place: Size = 0,
 }
   claim every id, page in @pages {
     id.skipped % page_size == 0
@@ -55,6 +55,12 @@ pub fn TagMap.get(self, tag: Tag) -> read V? {
 
 pub fn TagMap.has(self, tag: Tag) -> Bool { @get(tag) is not none }
 
+pub fn TagMap.place_of(self, tag: Tag) -> Size { @pages[page_of(tag)].places[slot_of(tag)] }
+
+pub spec fn TagMap.has_at(self, tag: Tag, place: Int) -> Bool {
+  @has(tag) and @place_of(tag) == place
+}
+
 pub fn TagMap.is_empty(self) -> Bool {
   claim result == every tag: Tag { not @has(tag) }
 
@@ -65,11 +71,14 @@ pub fn TagMap.is_empty(self) -> Bool {
   @pages.is_empty()
 }
 
-// The entry comes last in the order.
-pub fn TagMap.put(edit self, tag: Tag, take value: Frozen<V>) {
+pub fn TagMap.put(edit self, tag: Tag, take value: Frozen<V>, place: Size) {
   claim identical(@get(tag), (old value).value)
   claim every other: Tag {
     other == tag or identical(@get(other), (old self).get(other))
+  }
+
+  claim every other: Tag, at: Int {
+    @has_at(other, at) == if other == tag { at == place } else { (old self).has_at(other, at) }
   }
 
   edit shared = @pages.get_or_insert_by(page_of(tag), () => {
@@ -82,29 +91,29 @@ pub fn TagMap.put(edit self, tag: Tag, take value: Frozen<V>) {
   shared.edit_value(page => {
     page.size += added
     page.values[slot] = value
-    page.places[slot] = @next_place
+    page.places[slot] = place
   })
-
-  @next_place += 1
 }
 
-// The entry under `heir` takes the removed one's place in the order.
-pub fn TagMap.swap_remove(edit self, tag: Tag, heir: Tag) {
+pub fn TagMap.move_to(edit self, tag: Tag, place: Size) {
+  claim every other: Tag { identical(@get(other), (old self).get(other)) }
+  claim every other: Tag, at: Int {
+    @has_at(other, at)
+      == if other == tag { @has(tag) and at == place } else { (old self).has_at(other, at) }
+  }
+
+  @pages[page_of(tag)].edit_value(page => { page.places[slot_of(tag)] = place })
+}
+
+pub fn TagMap.remove(edit self, tag: Tag) {
   require @has(tag)
   claim not @has(tag)
   claim every other: Tag {
     other == tag or identical(@get(other), (old self).get(other))
   }
 
-  place = @place_of(tag)
-  @pages[page_of(heir)].edit_value(page => { page.places[slot_of(heir)] = place })
-  @remove(tag)
-}
-
-fn TagMap.remove(edit self, tag: Tag) {
-  claim not @has(tag)
-  claim every other: Tag {
-    other == tag or identical(@get(other), (old self).get(other))
+  claim every other: Tag, at: Int {
+    @has_at(other, at) == (other != tag and (old self).has_at(other, at))
   }
 
   edit shared = @pages[page_of(tag)]
@@ -202,8 +211,6 @@ fn TagMap.in_order(self, tags: [Tag]) -> Map<Tag, Frozen<V>> {
   entries
 }
 
-fn TagMap.place_of(self, tag: Tag) -> Size { @pages[page_of(tag)].places[slot_of(tag)] }
-
 pub fn TagMap.beyond(self, seen: Version) -> Map<Tag, Frozen<V>> { @filter_beyond(seen, _ => true) }
 
 pub fn TagMap.count_beyond(self, seen: Version) -> Int {
@@ -239,7 +246,7 @@ pub fn TagMap.pages_beyond(self, seen: Version) -> TagMap<V> {
     @pages.filter((id, page) => page.values[id.slots_in(seen)..].any(value => value is not none))
   var size = 0
   for _, page in pages { size += page.size }
-  TagMap { pages, size, next_place: @next_place }
+  TagMap { pages, size }
 }
 
 pub fn TagMap.to_map(self) -> Map<Tag, V> {

@@ -24,13 +24,14 @@ fn edit_both(edit map: TagMap<u8>, edit plain: Map<Tag, u8>, change: Edit) {
   match change {
     :put(names, value) => for name in names {
       if plain.has(name.tag()) { continue }
-      map.put(name.tag(), Frozen.of(value))
+      place = if plain.keys().last() is some(last) { map.place_of(last) + 1 } else { 0 }
+      map.put(name.tag(), Frozen.of(value), place)
       plain[name.tag()] = value
     }
     :swap_remove(at) => if plain.size > 0 {
       tag = plain.key_at(Int(at) % plain.size)
-      heir = plain.key_at(plain.size - 1)
-      map.swap_remove(tag, heir)
+      map.move_to(plain.key_at(plain.size - 1), map.place_of(tag))
+      map.remove(tag)
       plain.swap_remove(tag)
     }
     :remove_through(name) => {
@@ -66,11 +67,11 @@ test "a TagMap and its earlier copies hold what plain maps do, in the same order
     // Say that the map has only lost entries since, and gained ones that `seen` lacks.
     var later = copy kept
     for tag, _ in expected {
-      if names.any(name => name.tag() == tag) { later.swap_remove(tag, tag) }
+      if names.any(name => name.tag() == tag) { later.remove(tag) }
     }
 
     gained = Tag { device: 0, number: seen.count(0) + 1 }
-    if not kept.has(gained) { later.put(gained, Frozen.of(0)) }
+    if not kept.has(gained) { later.put(gained, Frozen.of(0), place: 0) }
     expect kept.lost_by(later, seen).keys() == expected.keys().filter(tag => not later.has(tag))
 
     part = kept.pages_beyond(seen)

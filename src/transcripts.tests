@@ -1,6 +1,5 @@
-// People keep scripts and compare what they print, down to the order of the lines. That order
-// follows from where each pick and tombstone lies on a device, which the slow model doesn't know.
-// So these tests hold hashes of what long scripts have always printed.
+// People keep scripts and compare what they print, down to the order of the lines. The slow model
+// doesn't know that order, so these tests hold hashes of what long scripts have always printed.
 import fnv
 import random
 import ./player { Player }
