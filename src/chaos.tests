@@ -142,9 +142,9 @@ test "newcomers and retired devices pick, unpick and send, and only some refuse 
     if step is :send(_, to) and network.statuses[to].is_retired { kinds.add("sent to retired") }
     is_from_retired =
       step is :deliver(id) and network.statuses[network.in_flight[id].from].is_retired
-    outcome = step.run(edit network)
-    if is_from_retired and outcome is :done { kinds.add("retired is heard") }
-    if outcome is :refused { kinds.add("retired is refused") }
+    :carried(receipt) = step.run(edit network) else continue
+    if is_from_retired and receipt.delivery is :arrived { kinds.add("retired is heard") }
+    if receipt.delivery is :refused { kinds.add("retired is refused") }
   }
 
   expect kinds.keys().sorted() == [

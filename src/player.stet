@@ -2,7 +2,7 @@
 import ./device { Device, Ledger }
 import ./network { Network, Refusal }
 import ./report { describe_changes, describe_network, tag_name }
-import ./script { Mistake, Outcome, Roster, Step, words_of }
+import ./script { Mistake, Outcome, Receipt, Roster, Step, words_of }
 import ./version { DeviceId, studio_id }
 
 // There's no stage until a line has enrolled the devices.
@@ -55,12 +55,9 @@ fn Stage.play(edit self, step: Step) -> List<Text> {
   before = listeners.map(id => @network.devices[id].ledger.snapshot())
   unheard =
     listeners.map(id => @notices.filter(notice => not notice.has_reached(@network.devices[id])))
-  ignored = @describe_stale_picks(step)
-  ends = @ends_of_message(step)
   outcome = step.run(edit @network)
 
-  var lines: List<Text> = [@headline(step, outcome, ends)]
-  if outcome is :no_effect | :refused { return lines }
+  var lines: List<Text> = [@headline(step, outcome)]
   if step is :show {
     for line in describe_network(@network, @roster) { lines.push("  {line}") }
   }
@@ -74,7 +71,7 @@ fn Stage.play(edit self, step: Step) -> List<Text> {
 
   if step is :retire(id) { @notices.push(:retired(id)) }
 
-  lines.append(ignored)
+  if outcome is :carried(receipt) { lines.append(@describe_stale_picks(receipt)) }
   for at, id in listeners {
     device = @network.devices[id]
     name = @roster.name(id)
@@ -103,29 +100,20 @@ fn Stage.listeners(self, step: Step) -> List<DeviceId> {
   }
 }
 
-// The sender and the recipient of the message that this step brings, if it brings one.
-fn Stage.ends_of_message(self, step: Step) -> (DeviceId, DeviceId)? {
-  :deliver(id) | :repeat(id) = step else return none
-  message = try @network.in_flight.get(id)
-  (message.from, message.to)
-}
-
-fn Stage.describe_stale_picks(self, step: Step) -> List<Text> {
-  :deliver(id) | :repeat(id) = step else return []
-  message = @network.in_flight.get(id) else return []
-  name = @roster.name(message.to)
-  @network.devices[message.to].stale_picks(message).map((tag, photo) => {
+fn Stage.describe_stale_picks(self, receipt: Receipt) -> List<Text> {
+  name = @roster.name(receipt.to)
+  receipt.stale_picks.map((tag, photo) => {
     "  {name} ignores pick {tag_name(tag, @roster)} of {photo}, which was removed"
   })
 }
 
-fn Stage.headline(self, step: Step, outcome: Outcome, ends: (DeviceId, DeviceId)?) -> Text {
+fn Stage.headline(self, step: Step, outcome: Outcome) -> Text {
   roster = @roster
   match step {
     :enroll(name) => "{roster.name(studio_id)} enrolls {name}"
     :retire(id) => "{roster.name(studio_id)} retires {roster.name(id)}"
     :pick(id, photo) => "{roster.name(id)} picks {photo}{@as_tag(outcome)}"
-    :unpick(id, photo) if outcome is :no_effect =>
+    :unpick(id, photo) if outcome is :nothing_to_unpick =>
       "{roster.name(id)} has no pick of {photo} to remove"
     :unpick(id, photo) => "{roster.name(id)} unpicks {photo}{@as_tag(outcome)}"
     :send(from, to) => {
@@ -138,8 +126,8 @@ fn Stage.headline(self, step: Step, outcome: Outcome, ends: (DeviceId, DeviceId)
       tombstones = tombstone_count.with_noun("tombstone", "tombstones")
       "{roster.name(from)} sends message {id} to {roster.name(to)}, with {picks} and {tombstones}"
     }
-    :deliver(id) => "message {id} {@arrival(outcome, ends)}"
-    :repeat(id) => "a copy of message {id} {@arrival(outcome, ends)}"
+    :deliver(id) => "message {id} {@arrival(outcome)}"
+    :repeat(id) => "a copy of message {id} {@arrival(outcome)}"
     :lose(id) => "message {id} is lost"
     :redirect(id, to) =>
       "message {id} from {roster.name(@network.in_flight[id].from)} now goes to {roster.name(to)}"
@@ -157,12 +145,12 @@ fn Stage.as_tag(self, outcome: Outcome) -> Text {
   if outcome is :tagged(tag) { " ({tag_name(tag, @roster)})" } else { "" }
 }
 
-fn Stage.arrival(self, outcome: Outcome, ends: (DeviceId, DeviceId)?) -> Text {
-  (from, to) = ends else panic("the step ran, so its message was in flight")
-  match outcome {
-    :no_effect => "is lost, since {@roster.name(to)} is away"
-    :refused => "is refused, since {@roster.name(from)} is retired"
-    else => "reaches {@roster.name(to)}"
+fn Stage.arrival(self, outcome: Outcome) -> Text {
+  :carried(receipt) = outcome else panic("deliver and repeat always give a receipt")
+  match receipt.delivery {
+    :arrived => "reaches {@roster.name(receipt.to)}"
+    :lost => "is lost, since {@roster.name(receipt.to)} is away"
+    :refused => "is refused, since {@roster.name(receipt.from)} is retired"
   }
 }
 

@@ -1,6 +1,6 @@
 // The language that drives the network: a line that enrolls the devices, then a step on each line.
 import ./history { Removal }
-import ./network { MessageId, Network }
+import ./network { Delivery, MessageId, Network }
 import ./picks { Photo }
 import ./version { DeviceId, Tag }
 
@@ -147,7 +147,21 @@ pub fn Step.line(self, roster: Roster) -> Text {
 }
 
 // What a step did, where that isn't plain from the step itself.
-pub type Outcome = done | tagged(Tag) | no_effect | refused
+pub type Outcome =
+  | done
+  | tagged(Tag)  // the pick or the removal that it made
+  | nothing_to_unpick
+  | carried(Receipt)  // for deliver and repeat
+
+// What became of a message, or of a copy of one. The message itself may be gone.
+pub data Receipt {
+  from: DeviceId,
+  to: DeviceId,
+  delivery: Delivery,
+
+  // The removed picks that its recipient ignored. There are none unless it arrived.
+  stale_picks: Map<Tag, Frozen<Photo>>,
+}
 
 pub fn Step.run(self, edit network: Network) -> Outcome {
   spec before = old network
@@ -180,19 +194,16 @@ pub fn Step.run(self, edit network: Network) -> Outcome {
     :retire(device) => network.retire(device)
     :pick(device, photo) => return :tagged(network.pick(device, photo))
     :unpick(device, photo) => {
-      removal = network.unpick(device, photo) else return :no_effect
+      removal = network.unpick(device, photo) else return :nothing_to_unpick
       return :tagged(removal)
     }
     :send(from, to) => _ = network.send(from, to)
-    :deliver(message) | :repeat(message) => {
-      delivery = network.deliver_copy(message)
-      if self is :deliver(_) { network.drop(message) }
-      match delivery {
-        :arrived => {}
-        :lost => return :no_effect
-        :refused => return :refused
-      }
+    :deliver(message) => {
+      receipt = carry_copy(edit network, message)
+      network.drop(message)
+      return :carried(receipt)
     }
+    :repeat(message) => return :carried(carry_copy(edit network, message))
     :lose(message) => network.drop(message)
     :redirect(message, to) => network.redirect(message, to)
     :offline(device) => network.set_online(device, false)
@@ -205,4 +216,16 @@ pub fn Step.run(self, edit network: Network) -> Outcome {
   }
 
   :done
+}
+
+fn carry_copy(edit network: Network, id: MessageId) -> Receipt {
+  delivery = network.deliver_copy(id)
+  message = network.in_flight[id]
+  stale_picks = if delivery is :arrived {
+    network.devices[message.to].stale_picks(message)
+  } else {
+    Map()
+  }
+
+  Receipt { from: message.from, to: message.to, delivery, stale_picks }
 }

@@ -85,7 +85,6 @@ pub fn Simulation.run(plan: Plan) -> Simulation {
 }
 
 fn Simulation.take_step(edit self, step: Step) {
-  stale_picks = @count_stale_picks(step)
   spec before = self
   outcome = step.run(edit @network)
   match (step, outcome) {
@@ -135,9 +134,9 @@ fn Simulation.take_step(edit self, step: Step) {
 
       forget_removed(edit picks, @network.devices[studio_id].ledger.seen)
     }
-    (:deliver(id) | :repeat(id), :done) => {
+    (:deliver(id) | :repeat(id), :carried(receipt)) if receipt.delivery is :arrived => {
       @tally.count_arrival(id)
-      @tally.stale_picks += stale_picks
+      @tally.stale_picks += receipt.stale_picks.size
     }
     (:crash(_), _) => @tally.crashes += 1
     (:offline(_), _) => @tally.outages += 1
@@ -175,12 +174,6 @@ fn forget_removed(edit picks: Map<Tag, Pick>, seen: Version) {
   }
 
   picks.retain((_, pick) => not pick.is_removed(seen))
-}
-
-fn Simulation.count_stale_picks(self, step: Step) -> Int {
-  :deliver(id) | :repeat(id) = step else return 0
-  message = @network.in_flight[id]
-  @network.devices[message.to].stale_picks(message).size
 }
 
 fn Simulation.enrolled(self) -> List<DeviceId> {
