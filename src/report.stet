@@ -1,7 +1,6 @@
 // Describes the state of the network in words.
-import ./device { Device, Snapshot }
+import ./device { Device }
 import ./network { Network }
-import ./picks { Photo }
 import ./script { Roster }
 import ./version { Tag }
 
@@ -42,42 +41,6 @@ fn describe_tombstones(device: Device, roster: Roster) -> List<Text> {
 
     "  tombstone {tag_name(removal, roster)} for {tombstone.photo} waits for {awaited.join(", ")}"
   })
-}
-
-// How a device's ledger has changed. Nothing that it had seen comes back, so what it has gained is
-// just what it hadn't seen, and there's no need to go through the rest.
-pub fn describe_changes(name: Str, before: Snapshot, device: Device, roster: Roster) -> List<Text> {
-  after = device.ledger
-
-  // How many more picks each photo has.
-  var growth = Map<Photo, Int>()
-  for _, photo in after.picks.by_tag.beyond(before.seen) {
-    growth.get_or_insert(photo.value, 0) += 1
-  }
-
-  for _, photo in before.picks.lost_by(after.picks.by_tag, before.seen) {
-    growth.get_or_insert(photo.value, 0) -= 1
-  }
-
-  var lines = List<Text>()
-  photos = growth.keys().sorted()
-  for photo in photos {
-    if after.picks.count_of(photo) == growth[photo] { lines.push("  {name} gains {photo}") }
-  }
-
-  for photo in photos {
-    if after.picks.count_of(photo) == 0 { lines.push("  {name} loses {photo}") }
-  }
-
-  for removal, _ in after.tombstones.beyond(before.seen) {
-    lines.push("  {name} stores tombstone {tag_name(removal, roster)}")
-  }
-
-  for removal, _ in before.tombstones.lost_by(after.tombstones, before.seen) {
-    lines.push("  {name} discards tombstone {tag_name(removal, roster)}")
-  }
-
-  lines
 }
 
 pub fn tag_name(tag: Tag, roster: Roster) -> Text { "{roster.name(tag.device)}:{tag.number}" }

@@ -19,20 +19,3 @@ test "the state shows who is away, and whom each tombstone waits for" {
     "message 1 is in flight from ann to ben",
   ]
 }
-
-test "changes are to favorites and tombstones" {
-  var network = Network.new(3)
-  _ = network.pick(1, "veil")
-  network.settle()
-  _ = network.unpick(1, "veil")
-  _ = network.pick(1, "cake")
-  first = network.devices[0].ledger.snapshot()
-  network.sync(0, 1)
-  second = network.devices[0].ledger.snapshot()
-  expect describe_changes("studio", first, network.devices[0], roster())
-    == ["  studio gains cake", "  studio loses veil", "  studio stores tombstone ann:2"]
-
-  network.settle()
-  expect describe_changes("studio", second, network.devices[0], roster())
-    == ["  studio discards tombstone ann:2"]
-}
