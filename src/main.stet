@@ -5,6 +5,7 @@ import ./chaos { Plan }
 import ./player { Player }
 import ./script { Mistake }
 import ./simulation { Simulation }
+import ./summary { summarize }
 
 // Runs the sync rules for favorite photos on a simulated network.
 type Command =
@@ -45,7 +46,7 @@ fn main() -> u8 {
     :script(plan) => print_script(plan)
     :simulate(plan) => {
       simulation = Simulation.run(plan)
-      for line in simulation.summary() { Console.print(line) }
+      for line in summarize(simulation) { Console.print(line) }
       if not simulation.has_converged() { return 1 }
     }
   }

@@ -1,21 +1,21 @@
-// Runs a made-up script without telling each step, and sums it up.
+// Runs a made-up script without telling each step, and checks how it ends.
 import ./chaos { Plan }
-import ./network { MessageId, Network }
+import ./network { Network }
 import ./picks { Photo }
-import ./report { describe_network, tag_name }
 import ./script { Step }
+import ./tally { Tally }
 import ./version { DeviceId, Tag, Version, studio_id }
 
 pub type Simulation {
-  plan: Plan,
-  network: Network,
+  pub readonly plan: Plan,
+  pub readonly network: Network,
 
   // The picks that were made. They and their removals are worked out from the steps, and never from
   // the picks or tombstones that a device holds. A removal stops counting if all who have seen it
   // are retired, so a pick is kept here until the studio has seen it removed. That may be the whole
   // run, so they're grouped by photo, and a removal only goes through its own photo's.
   picks: Map<Photo, Map<Tag, Pick>> = Map(),
-  tally: Tally = Tally {},
+  pub readonly tally: Tally = Tally {},
 }
   claim every photo: Photo, tag: Tag {
     if keeps(@picks, photo, tag) {
@@ -53,28 +53,6 @@ spec fn is_listed_in(picks: Map<Tag, Pick>, seen: Version, tag: Tag) -> Bool {
   any removal: Tag { seen.has(removal) and lists(picks, removal, tag) }
 }
 
-data Tally {
-  picks: Int = 0,
-  removals: Int = 0,
-  lost: Int = 0,      // messages that never arrived
-  repeated: Int = 0,  // arrivals after a message's first
-  crashes: Int = 0,
-  outages: Int = 0,
-  stale_picks: Int = 0,
-  most_tombstones: Int = 0,
-
-  // The messages in flight of which a copy has arrived.
-  arrived: Set<MessageId> = Set(),
-}
-
-fn Tally.count_arrival(edit self, id: MessageId) {
-  if not @arrived.add(id) { @repeated += 1 }
-}
-
-fn Tally.count_end_of_flight(edit self, id: MessageId) {
-  if not @arrived.swap_remove(id) { @lost += 1 }
-}
-
 pub fn Simulation.run(plan: Plan) -> Simulation {
   var simulation = Simulation { plan, network: Network.new(plan.devices) }
   plan.for_each_step(step => {
@@ -88,12 +66,8 @@ fn Simulation.take_step(edit self, step: Step) {
   spec before = self
   outcome = step.run(edit @network)
   match (step, outcome) {
-    (:pick(_, photo), :tagged(tag)) => {
-      @tally.picks += 1
-      @picks.get_or_insert(photo, Map())[tag] = Pick {}
-    }
+    (:pick(_, photo), :tagged(tag)) => { @picks.get_or_insert(photo, Map())[tag] = Pick {} }
     (:unpick(id, photo), :tagged(removal)) => {
-      @tally.removals += 1
       spec ledger = before.network.devices[id].ledger
       seen = @network.devices[id].ledger.seen
       edit picks = @picks.get_or_insert(photo, Map())
@@ -134,19 +108,10 @@ fn Simulation.take_step(edit self, step: Step) {
 
       forget_removed(edit picks, @network.devices[studio_id].ledger.seen)
     }
-    (:deliver(id) | :repeat(id), :carried(receipt)) if receipt.delivery is :arrived => {
-      @tally.count_arrival(id)
-      @tally.stale_picks += receipt.stale_picks.size
-    }
-    (:crash(_), _) => @tally.crashes += 1
-    (:offline(_), _) => @tally.outages += 1
     else => {}
   }
 
-  if step is :deliver(id) | :lose(id) { @tally.count_end_of_flight(id) }
-  for device in @network.devices {
-    @tally.most_tombstones = max(@tally.most_tombstones, device.ledger.tombstones.size)
-  }
+  @tally.count_step(step, outcome, @network)
 }
 
 // A removal applies to the picks of its photo that its device had seen, and hadn't seen removed.
@@ -176,7 +141,7 @@ fn forget_removed(edit picks: Map<Tag, Pick>, seen: Version) {
   picks.retain((_, pick) => not pick.is_removed(seen))
 }
 
-fn Simulation.enrolled(self) -> List<DeviceId> {
+pub fn Simulation.enrolled(self) -> List<DeviceId> {
   claim every id: DeviceId { result.has(id) == @network.is_enrolled(id) }
 
   ids: List<DeviceId> = List.filled_by(@network.devices.size, id => id)
@@ -203,7 +168,7 @@ fn Simulation.stands(self, photo: Str, tag: Tag) -> Bool {
 }
 
 // The picks that every enrolled device should end up with.
-fn Simulation.standing(self) -> Map<Tag, Photo> {
+pub fn Simulation.standing(self) -> Map<Tag, Photo> {
   claim every tag: Tag { result.get(tag) == @network.standing_photo(tag) }
 
   var standing = Map<Tag, Photo>()
@@ -250,50 +215,4 @@ pub fn Simulation.has_converged(self) -> Bool {
     ledger = @network.devices[id].ledger
     ledger.picks.to_map() == standing and ledger.tombstones.is_empty()
   })
-}
-
-pub fn Simulation.summary(self) -> List<Text> {
-  var lines: List<Text> = [
-    "changes:     {@tally.picks} picked, {@tally.removals} removed",
-    "messages:    {@network.sent_count} sent, {@tally.lost} lost, {@tally.repeated} repeated",
-    "devices:     {@tally.crashes} crashed, {@tally.outages} went offline",
-    "stale picks: {@tally.stale_picks} ignored",
-    "tombstones:  at most {@tally.most_tombstones} on one device",
-  ]
-
-  if not @has_converged() {
-    lines.push("THE DEVICES DID NOT CONVERGE")
-    return lines + describe_network(@network, @plan.roster()) + @describe_wrong_picks()
-  }
-
-  favorites = @network.devices[studio_id].favorites()
-  count = favorites.size.with_noun("favorite", "favorites")
-  if @network.statuses.any(status => status.is_retired) {
-    lines.push("All enrolled devices agree on {count}, and have no tombstones left.")
-  } else {
-    lines.push("All devices agree on {count}, and no tombstones are left.")
-  }
-
-  for photo in favorites { lines.push("  {photo}") }
-  lines
-}
-
-fn Simulation.describe_wrong_picks(self) -> List<Text> {
-  var lines = List<Text>()
-  roster = @plan.roster()
-  standing = @standing()
-  for id in @enrolled() {
-    device = @network.devices[id]
-    for tag, photo in standing {
-      if device.ledger.picks.get(tag) == photo { continue }
-      lines.push("{roster.name(id)} lacks pick {tag_name(tag, roster)} of {photo}")
-    }
-
-    for tag, photo in device.ledger.picks.to_map() {
-      if standing.get(tag) == photo { continue }
-      lines.push("{roster.name(id)} shouldn't have pick {tag_name(tag, roster)} of {photo}")
-    }
-  }
-
-  lines
 }

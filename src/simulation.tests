@@ -1,10 +1,11 @@
 import ./scale { Scale }
+import ./summary { summarize }
 
 test "devices that differ, or still hold a tombstone, haven't converged" {
   var simulation = Simulation { plan: Plan { devices: 2 }, network: Network.new(2) }
   simulation.take_step(:pick(0, "veil"))
   expect not simulation.has_converged()
-  expect simulation.summary()[5..] == [
+  expect summarize(simulation)[5..] == [
     "THE DEVICES DID NOT CONVERGE",
     "studio: veil",
     "client1: no favorites",
@@ -27,7 +28,7 @@ test "devices that have all lost a pick haven't converged, even if the photo is 
   simulation.take_step(:pick(1, "veil"))
   simulation.take_step(:settle)
   expect not simulation.has_converged()
-  expect simulation.summary()[5..] == [
+  expect summarize(simulation)[5..] == [
     "THE DEVICES DID NOT CONVERGE",
     "studio: veil",
     "client1: veil",
@@ -44,7 +45,7 @@ test "devices that have all got a removed pick back haven't converged" {
   simulation.take_step(:unpick(1, "veil"))
   simulation.network = before
   expect not simulation.has_converged()
-  expect simulation.summary()[5..] == [
+  expect summarize(simulation)[5..] == [
     "THE DEVICES DID NOT CONVERGE",
     "studio: veil",
     "client1: veil",
@@ -60,7 +61,7 @@ test "a pick that beat a simultaneous removal is expected on every device" {
   }
 
   expect simulation.has_converged()
-  expect simulation.summary()[5..]
+  expect summarize(simulation)[5..]
     == ["All devices agree on 1 favorite, and no tombstones are left.", "  veil"]
 }
 
@@ -80,7 +81,7 @@ test "a retired device's changes count just if they have reached one that is sti
   start: List<Step> = [:pick(0, "veil"), :settle, :retire(2), :unpick(2, "veil"), :pick(2, "cake")]
   simulation = after_steps(start + ending + [Step.settle])
   expect simulation.has_converged() and simulation.standing().values() == favorites
-  expect simulation.summary()[5]
+  expect summarize(simulation)[5]
     == "All enrolled devices agree on 1 favorite, and have no tombstones left."
 }
 
@@ -98,7 +99,7 @@ test "a pick stays removed if either of two removals counts" {
 
 test "a retired device's pick is expected everywhere once one enrolled device has it" {
   simulation = after_steps([:retire(2), :pick(2, "veil"), :sync(2, 1)])
-  expect simulation.summary()[5..] == [
+  expect summarize(simulation)[5..] == [
     "THE DEVICES DID NOT CONVERGE",
     "studio: no favorites",
     "client1: veil",
@@ -119,8 +120,8 @@ test "a refusal isn't an arrival, and ignores no stale pick" {
     :repeat(2),
     :deliver(2),
   ])
-  expect simulation.summary()[1] == "messages:    2 sent, 1 lost, 0 repeated"
-  expect simulation.summary()[3] == "stale picks: 0 ignored"
+  expect summarize(simulation)[1] == "messages:    2 sent, 1 lost, 0 repeated"
+  expect summarize(simulation)[3] == "stale picks: 0 ignored"
 }
 
 test "every made-up run converges" (plan: Plan, scale: Scale) {
@@ -130,8 +131,8 @@ test "every made-up run converges" (plan: Plan, scale: Scale) {
 test "the summary's verdict is true of each device that it speaks for" (plan: Plan, scale: Scale) {
   short = scale.apply_to(plan)
   simulation = Simulation.run(short)
-  verdict = simulation.summary()[5]
-  favorites = simulation.summary()[6..].map(line => "{line.trim()}")
+  verdict = summarize(simulation)[5]
+  favorites = summarize(simulation)[6..].map(line => "{line.trim()}")
   for id, device in simulation.network.devices {
     if verdict.starts_with("All enrolled") and simulation.network.statuses[id].is_retired {
       continue
@@ -165,7 +166,7 @@ test "the summary's counts of messages are what their recipients saw" (plan: Pla
 
   lost = arrivals.count(times => times == 0)
   repeated = arrivals.sum(times => max(times - 1, 0))
-  expect Simulation.run(short).summary()[1]
+  expect summarize(Simulation.run(short))[1]
     == "messages:    {arrivals.size} sent, {lost} lost, {repeated} repeated"
 }
 
@@ -178,5 +179,5 @@ test "while every message is lost, no tombstone goes" {
 test "a message that arrived once is neither lost nor repeated, whatever became of its copy" {
   var simulation = Simulation { plan: Plan { devices: 2 }, network: Network.new(2) }
   for step in [Step.send(0, 1), :repeat(1), :lose(1)] { simulation.take_step(step) }
-  expect simulation.summary()[1] == "messages:    1 sent, 0 lost, 0 repeated"
+  expect summarize(simulation)[1] == "messages:    1 sent, 0 lost, 0 repeated"
 }
