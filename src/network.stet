@@ -221,6 +221,13 @@ pub fn Network.new(device_count: Size) -> Network {
   }
 }
 
+pub fn Network.enrolled(self) -> List<DeviceId> {
+  claim every id: DeviceId { result.has(id) == @is_enrolled(id) }
+
+  ids: List<DeviceId> = List.filled_by(@devices.size, id => id)
+  ids.filter(id => not @statuses[id].is_retired)
+}
+
 // The newcomer gets the next id.
 pub fn Network.enroll(edit self) {
   spec id = old @devices.size

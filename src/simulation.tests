@@ -80,7 +80,8 @@ test "a retired device's changes count just if they have reached one that is sti
   )
   start: List<Step> = [:pick(0, "veil"), :settle, :retire(2), :unpick(2, "veil"), :pick(2, "cake")]
   simulation = after_steps(start + ending + [Step.settle])
-  expect simulation.has_converged() and simulation.standing().values() == favorites
+  expect simulation.has_converged()
+    and simulation.log.right_picks(simulation.network).values() == favorites
   expect summarize(simulation)[5]
     == "All enrolled devices agree on 1 favorite, and have no tombstones left."
 }
@@ -94,7 +95,7 @@ test "a pick stays removed if either of two removals counts" {
     :retire(each(1, 2)),
     :settle,
   ])
-  expect simulation.has_converged() and simulation.standing().is_empty()
+  expect simulation.has_converged() and simulation.log.right_picks(simulation.network).is_empty()
 }
 
 test "a retired device's pick is expected everywhere once one enrolled device has it" {

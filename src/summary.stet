@@ -35,16 +35,16 @@ pub fn summarize(simulation: Simulation) -> List<Text> {
 
 fn describe_wrong_picks(simulation: Simulation, roster: Roster) -> List<Text> {
   var lines = List<Text>()
-  standing = simulation.standing()
-  for id in simulation.enrolled() {
+  right_picks = simulation.log.right_picks(simulation.network)
+  for id in simulation.network.enrolled() {
     device = simulation.network.devices[id]
-    for tag, photo in standing {
+    for tag, photo in right_picks {
       if device.ledger.picks.get(tag) == photo { continue }
       lines.push("{roster.name(id)} lacks pick {tag_name(tag, roster)} of {photo}")
     }
 
     for tag, photo in device.ledger.picks.to_map() {
-      if standing.get(tag) == photo { continue }
+      if right_picks.get(tag) == photo { continue }
       lines.push("{roster.name(id)} shouldn't have pick {tag_name(tag, roster)} of {photo}")
     }
   }
