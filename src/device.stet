@@ -30,13 +30,14 @@ pub data Message {
   from: DeviceId,
   to: DeviceId,
 
-  // The sender's ledger, which may lack picks that are `settled`. Its `seen` is whole, and is the
-  // sender's own acknowledgment. Whoever gets it takes on all of `seen`, so leaving out what only
-  // `to` has acknowledged would give any other device gaps that nothing ever fills.
-  news: Snapshot,
+  // The sender's ledger, which may lack picks that are `acked_by_all`. Its `seen` is whole, and is
+  // the sender's own acknowledgment. Whoever gets it takes on all of `seen`, so leaving out what
+  // only `to` has acknowledged would give any other device gaps that nothing ever fills.
+  snapshot: Snapshot,
 
-  // The changes that every device has acknowledged, which the message offers to nobody.
-  settled: Version,
+  // The changes that every device has acknowledged, which the message offers to nobody. There are
+  // none if it was sent to a newcomer that the sender hadn't heard of.
+  acked_by_all: Version,
 
   // Acknowledgments are passed on, so two devices needn't ever meet to get each other's. There is
   // one for each device that the sender has heard of, so this is also the news of enrollments.
@@ -69,8 +70,12 @@ pub fn Ledger.snapshot(self) -> Snapshot {
 }
 
 // The changes that the sender knew the recipient had seen, and so only included in case the message
-// is redirected.
-pub fn Message.spare(self) -> Version { @acks.get(@to) else @settled }
+// is redirected. They aren't counted as sent, or told as ignored.
+//
+// The sender has no acknowledgment from a newcomer that it hadn't heard of. But that newcomer began
+// as a copy of the studio, after the studio gave the acknowledgment that the sender has. So it has
+// seen at least `acked_by_all`, which stands in.
+pub fn Message.acked_by_recipient(self) -> Version { @acks.get(@to) else @acked_by_all }
 
 pub fn Device.new(id: DeviceId, device_count: Size) -> Device {
   require id < device_count
@@ -138,7 +143,7 @@ pub fn Device.unpick(edit self, photo: Str) -> Tag? {
   claim if result is some(removal) {
     every tag: Tag {
       @ledger.tombstones.has(tag)
-        == ((before.tombstones.has(tag) or tag == removal) and not @is_settled(tag))
+        == ((before.tombstones.has(tag) or tag == removal) and not @is_acked_by_all(tag))
     }
   }
 
@@ -189,7 +194,7 @@ pub fn Device.retire(edit self, peer: DeviceId) {
   claim @id == old @id and identical(@acks, old @acks)
   claim identical(@ledger.seen, before.seen) and identical(@ledger.picks, before.picks)
   claim every tag: Tag {
-    @ledger.tombstones.has(tag) == (before.tombstones.has(tag) and not @is_settled(tag))
+    @ledger.tombstones.has(tag) == (before.tombstones.has(tag) and not @is_acked_by_all(tag))
   }
 
   claim every removal: Tag, pick: Tag {
@@ -206,21 +211,21 @@ pub fn Device.message_for(self, peer: DeviceId) -> Message {
   // A retired device may need tombstones that are gone, and would keep their picks for good.
   require not @retired.has(peer)
   claim result.from == @id and result.to == peer and identical(result.retired, @retired)
-  claim identical(result.news.seen, @ledger.seen) and identical(result.acks, @acks)
-  claim identical(result.news.tombstones, @ledger.tombstones)
+  claim identical(result.snapshot.seen, @ledger.seen) and identical(result.acks, @acks)
+  claim identical(result.snapshot.tombstones, @ledger.tombstones)
   claim every tag: Tag {
-    result.settled.has(tag) == (@has_heard_of(peer) and @is_settled(tag))
+    result.acked_by_all.has(tag) == (@has_heard_of(peer) and @is_acked_by_all(tag))
   }
 
   claim every tag: Tag {
-    result.news.picks.get(tag) == @ledger.picks.get(tag)
-      or (result.settled.has(tag) and not result.news.picks.has(tag))
+    result.snapshot.picks.get(tag) == @ledger.picks.get(tag)
+      or (result.acked_by_all.has(tag) and not result.snapshot.picks.has(tag))
   }
 
-  settled = if @has_heard_of(peer) { @acked_by_all() } else { Version.new() }
-  picks = @ledger.picks.by_tag.pages_beyond(settled)
-  news = Snapshot { seen: @ledger.seen, picks, tombstones: @ledger.tombstones }
-  Message { from: @id, to: peer, news, settled, acks: @acks, retired: @retired }
+  acked_by_all = if @has_heard_of(peer) { @acked_by_all() } else { Version.new() }
+  picks = @ledger.picks.by_tag.pages_beyond(acked_by_all)
+  snapshot = Snapshot { seen: @ledger.seen, picks, tombstones: @ledger.tombstones }
+  Message { from: @id, to: peer, snapshot, acked_by_all, acks: @acks, retired: @retired }
 }
 
 pub fn Device.refuses(self, message: Message) -> Bool { @retired.has(message.from) }
@@ -229,16 +234,17 @@ pub fn Device.receive(edit self, message: Message) {
   require not @refuses(message)
   require message.to == @id and message.from < message.acks.size
   spec before = old @ledger
-  spec news = message.news
-  claim @ledger.has_merged_picks(before, news)
+  spec sent = message.snapshot
+  claim @ledger.has_merged_picks(before, sent)
 
   // A tombstone goes when the last acknowledgment is in, and not before.
   claim every tag: Tag {
     @ledger.tombstones.has(tag)
-      == ((before.tombstones.has(tag) or before.gets_tombstone(news, tag)) and not @is_settled(tag))
+      == ((before.tombstones.has(tag) or before.gets_tombstone(sent, tag))
+        and not @is_acked_by_all(tag))
   }
 
-  claim @ledger.has_tombstones_from(before, news)
+  claim @ledger.has_tombstones_from(before, sent)
 
   claim @id == old @id and @acks.size == max(old @acks.size, message.acks.size)
   claim every peer in 0..@acks.size {
@@ -246,7 +252,7 @@ pub fn Device.receive(edit self, message: Message) {
       @acks[peer].has(tag)
         == ((old self).has_ack(peer, tag)
           or (peer < message.acks.size and message.acks[peer].has(tag))
-          or (peer == message.from and news.seen.has(tag)))
+          or (peer == message.from and sent.seen.has(tag)))
     }
   }
 
@@ -255,16 +261,16 @@ pub fn Device.receive(edit self, message: Message) {
   }
 
   @retired.add_all(message.retired)
-  @ledger.merge(message.news)
+  @ledger.merge(message.snapshot)
   @acks.grow_to(message.acks.size, Version.new())
   for peer, acked in message.acks { @acks[peer].add_all(acked) }
-  @acks[message.from].add_all(message.news.seen)
+  @acks[message.from].add_all(message.snapshot.seen)
   @discard_tombstones()
 }
 
 // The picks that a message offers this device, and that it knows to have been removed.
 pub fn Device.stale_picks(self, message: Message) -> Map<Tag, Frozen<Photo>> {
-  message.news.picks.filter_beyond(message.spare(), tag => {
+  message.snapshot.picks.filter_beyond(message.acked_by_recipient(), tag => {
     @ledger.seen.has(tag) and not @ledger.picks.has(tag)
   })
 }
@@ -277,7 +283,7 @@ pub fn Device.is_waiting_for(self, peer: DeviceId, tag: Tag) -> Bool {
 }
 
 fn Device.acked_by_all(self) -> Version {
-  claim every tag: Tag { result.has(tag) == @is_settled(tag) }
+  claim every tag: Tag { result.has(tag) == @is_acked_by_all(tag) }
 
   var common = @ledger.seen
   for peer, acked in @acks {
@@ -289,7 +295,7 @@ fn Device.acked_by_all(self) -> Version {
 
 fn Device.discard_tombstones(edit self) {
   claim every tag: Tag {
-    @ledger.tombstones.has(tag) == ((old @ledger).tombstones.has(tag) and not @is_settled(tag))
+    @ledger.tombstones.has(tag) == ((old @ledger).tombstones.has(tag) and not @is_acked_by_all(tag))
   }
 
   claim every removal: Tag, pick: Tag {
@@ -302,33 +308,33 @@ fn Device.discard_tombstones(edit self) {
 
 // Only takes the changes that this ledger has never seen. A pick that it has seen and no longer
 // holds was removed, so an old message can't bring it back, with or without its tombstone.
-fn Ledger.merge(edit self, news: Snapshot) {
-  claim @has_merged_picks(old self, news) and @has_tombstones_from(old self, news)
+fn Ledger.merge(edit self, sent: Snapshot) {
+  claim @has_merged_picks(old self, sent) and @has_tombstones_from(old self, sent)
   claim every tag: Tag {
-    @tombstones.has(tag) == ((old self).tombstones.has(tag) or (old self).gets_tombstone(news, tag))
+    @tombstones.has(tag) == ((old self).tombstones.has(tag) or (old self).gets_tombstone(sent, tag))
   }
 
-  @take_new_picks(news)
-  @take_new_tombstones(news)
-  @seen.add_all(news.seen)
+  @take_new_picks(sent)
+  @take_new_tombstones(sent)
+  @seen.add_all(sent.seen)
 }
 
-fn Ledger.take_new_picks(edit self, news: Snapshot) {
+fn Ledger.take_new_picks(edit self, sent: Snapshot) {
   claim every tag: Tag {
     @picks.get(tag)
-      == if news.picks.has(tag) and not @seen.has(tag) {
-        news.picks.get(tag)
+      == if sent.picks.has(tag) and not @seen.has(tag) {
+        sent.picks.get(tag)
       } else {
         (old @picks).get(tag)
       }
   }
 
-  unseen = news.picks.beyond(@seen)
+  unseen = sent.picks.beyond(@seen)
   for tag, photo in unseen {
     invariant every done: Tag {
       @picks.get(done)
         == if unseen.has(done) and not _rest.has(done) {
-          news.picks.get(done)
+          sent.picks.get(done)
         } else {
           (old @picks).get(done)
         }
@@ -338,42 +344,42 @@ fn Ledger.take_new_picks(edit self, news: Snapshot) {
   }
 }
 
-fn Ledger.take_new_tombstones(edit self, news: Snapshot) {
+fn Ledger.take_new_tombstones(edit self, sent: Snapshot) {
   spec before = old self
   claim every tag: Tag {
     @picks.get(tag)
-      == if before.learns_of_removal(news, tag) { none } else { before.picks.get(tag) }
+      == if before.learns_of_removal(sent, tag) { none } else { before.picks.get(tag) }
   }
 
   claim every tag: Tag {
-    @tombstones.has(tag) == (before.tombstones.has(tag) or before.gets_tombstone(news, tag))
+    @tombstones.has(tag) == (before.tombstones.has(tag) or before.gets_tombstone(sent, tag))
   }
 
-  claim @has_tombstones_from(before, news)
+  claim @has_tombstones_from(before, sent)
 
-  unseen = news.tombstones.beyond(@seen)
+  unseen = sent.tombstones.beyond(@seen)
   for removal, tombstone in unseen {
     invariant identical(@seen, before.seen)
     invariant every tag: Tag {
       @picks.get(tag) == before.picks.get(tag)
-        or (not @picks.has(tag) and before.learns_of_removal(news, tag))
+        or (not @picks.has(tag) and before.learns_of_removal(sent, tag))
     }
 
     invariant every done: Tag, tag: Tag {
-      if not _rest.has(done) and not @seen.has(done) and news.buries(done, tag) {
+      if not _rest.has(done) and not @seen.has(done) and sent.buries(done, tag) {
         not @picks.has(tag)
       }
     }
 
     invariant every tag: Tag {
       @tombstones.has(tag)
-        == (before.tombstones.has(tag) or (before.gets_tombstone(news, tag) and not _rest.has(tag)))
+        == (before.tombstones.has(tag) or (before.gets_tombstone(sent, tag) and not _rest.has(tag)))
     }
 
     invariant every tag: Tag, pick: Tag {
       @buries(tag, pick)
-        == if before.gets_tombstone(news, tag) and not _rest.has(tag) {
-          news.buries(tag, pick)
+        == if before.gets_tombstone(sent, tag) and not _rest.has(tag) {
+          sent.buries(tag, pick)
         } else {
           before.buries(tag, pick)
         }
@@ -424,7 +430,7 @@ pub spec fn Device.has_every_ack(self, tag: Tag) -> Bool {
 }
 
 // Whether this device has seen that change, and knows that the others have.
-pub spec fn Device.is_settled(self, tag: Tag) -> Bool {
+pub spec fn Device.is_acked_by_all(self, tag: Tag) -> Bool {
   @ledger.seen.has(tag) and @has_every_ack(tag)
 }
 
@@ -461,38 +467,38 @@ pub spec fn Ledger.buries(self, removal: Tag, pick: Tag) -> Bool {
   @snapshot().buries(removal, pick)
 }
 
-// Whether `news` has a tombstone for that pick that is new to this ledger.
-pub spec fn Ledger.learns_of_removal(self, news: Snapshot, pick: Tag) -> Bool {
-  any removal: Tag { not @seen.has(removal) and news.buries(removal, pick) }
+// Whether `sent` has a tombstone for that pick that is new to this ledger.
+pub spec fn Ledger.learns_of_removal(self, sent: Snapshot, pick: Tag) -> Bool {
+  any removal: Tag { not @seen.has(removal) and sent.buries(removal, pick) }
 }
 
 // This ledger has seen all that both had. It has gained the new picks, and lost those that a new
 // tombstone names.
-pub spec fn Ledger.has_merged_picks(self, before: Ledger, news: Snapshot) -> Bool {
+pub spec fn Ledger.has_merged_picks(self, before: Ledger, sent: Snapshot) -> Bool {
   every tag: Tag {
-    @seen.has(tag) == (before.seen.has(tag) or news.seen.has(tag))
+    @seen.has(tag) == (before.seen.has(tag) or sent.seen.has(tag))
       and @picks.get(tag)
-        == if before.learns_of_removal(news, tag) {
+        == if before.learns_of_removal(sent, tag) {
           none
-        } else if news.picks.has(tag) and not before.seen.has(tag) {
-          news.picks.get(tag)
+        } else if sent.picks.has(tag) and not before.seen.has(tag) {
+          sent.picks.get(tag)
         } else {
           before.picks.get(tag)
         }
   }
 }
 
-pub spec fn Ledger.gets_tombstone(self, news: Snapshot, removal: Tag) -> Bool {
-  news.tombstones.has(removal) and not @seen.has(removal)
+pub spec fn Ledger.gets_tombstone(self, sent: Snapshot, removal: Tag) -> Bool {
+  sent.tombstones.has(removal) and not @seen.has(removal)
 }
 
 // Each tombstone here names the same picks as the one that it came from.
-pub spec fn Ledger.has_tombstones_from(self, before: Ledger, news: Snapshot) -> Bool {
+pub spec fn Ledger.has_tombstones_from(self, before: Ledger, sent: Snapshot) -> Bool {
   every removal: Tag, pick: Tag {
     if @tombstones.has(removal) {
       @buries(removal, pick)
-        == if before.gets_tombstone(news, removal) {
-          news.buries(removal, pick)
+        == if before.gets_tombstone(sent, removal) {
+          sent.buries(removal, pick)
         } else {
           before.buries(removal, pick)
         }

@@ -76,14 +76,15 @@ test "a repeated message changes nothing" {
   expect ben == before
 }
 
-// The photos of a message's picks and of its tombstones, less those that are spare.
+// The photos of a message's picks and of its tombstones, less those that its recipient had
+// acknowledged.
 fn offered(message: Message) -> (List<Photo>, List<Photo>) {
-  picks = message.news.picks.beyond(message.spare())
-  tombstones = message.news.tombstones.beyond(message.spare())
+  picks = message.snapshot.picks.beyond(message.acked_by_recipient())
+  tombstones = message.snapshot.tombstones.beyond(message.acked_by_recipient())
   (picks.map((_, photo) => photo.value), tombstones.map((_, tombstone) => tombstone.photo))
 }
 
-test "what a message's recipient has acknowledged is spare, and is left out once all have" {
+test "a message holds what its recipient has acknowledged, but doesn't offer it" {
   var ann = Device.new(0, 3), ben = Device.new(1, 3), cy = Device.new(2, 3)
   _ = ann.pick("veil")
   _ = ann.pick("cake")
@@ -93,7 +94,7 @@ test "what a message's recipient has acknowledged is spare, and is left out once
   _ = ann.pick("rings")
   expect offered(ann.message_for(ben.id)) == (["rings"], [])
   expect offered(ann.message_for(cy.id)) == (["veil", "rings"], ["cake"])
-  expect ann.message_for(ben.id).news == ann.ledger.snapshot()
+  expect ann.message_for(ben.id).snapshot == ann.ledger.snapshot()
 
   if each(true, false) {
     tell(ben, edit cy)
@@ -103,8 +104,8 @@ test "what a message's recipient has acknowledged is spare, and is left out once
   }
 
   message = ann.message_for(ben.id)
-  expect message.news.picks.beyond(message.settled).values() == [Frozen.of("rings")]
-  expect message.news.tombstones.is_empty()
+  expect message.snapshot.picks.beyond(message.acked_by_all).values() == [Frozen.of("rings")]
+  expect message.snapshot.tombstones.is_empty()
 
   // Not even a newcomer is offered the rest.
   expect offered(Message { ..message, to: 3 }) == (["rings"], [])

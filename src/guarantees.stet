@@ -22,7 +22,7 @@ pub proof fn only_a_removal_that_saw_it_ends_a_pick(network: Network, id: Device
 
 // A pick that nobody has removed is on the device that made it, and on each that has heard of it.
 pub proof fn no_pick_is_lost(network: Network, pick: Tag, photo: Photo) {
-  require network.history.standing_photo(pick) == photo
+  require network.history.photo_if_never_removed(pick) == photo
   claim network.devices.get(pick.device) is some(maker) and maker.ledger.picks.get(pick) == photo
   claim every device in network.devices {
     if device.ledger.seen.has(pick) { device.ledger.picks.get(pick) == photo }
@@ -36,7 +36,7 @@ pub proof fn only_a_removal_that_counts_ends_a_pick(network: Network, id: Device
   claim if network.history.has(tag) and tag.device == id { network.counts(tag) }
 
   spec ledger = network.devices[id].ledger
-  claim if ledger.seen.has(tag) and network.standing_photo(tag) is some(photo) {
+  claim if ledger.seen.has(tag) and network.photo_if_right(tag) is some(photo) {
     ledger.picks.get(tag) == photo
   }
 }
@@ -48,7 +48,7 @@ pub proof fn catching_up_gives_the_right_picks(network: Network, id: DeviceId) {
 
   spec ledger = network.devices[id].ledger
   claim if every tag: Tag { not network.counts(tag) or ledger.seen.has(tag) } {
-    every pick: Tag { ledger.picks.get(pick) == network.standing_photo(pick) }
+    every pick: Tag { ledger.picks.get(pick) == network.photo_if_right(pick) }
   }
 }
 

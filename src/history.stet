@@ -34,7 +34,7 @@ pub spec fn History.is_removed(self, seen: Version, pick: Tag) -> Bool {
 }
 
 // The photo of a pick that was made, unless anyone at all has removed that pick.
-pub spec fn History.standing_photo(self, pick: Tag) -> Photo? {
+pub spec fn History.photo_if_never_removed(self, pick: Tag) -> Photo? {
   if any removal: Tag { @removes(removal, pick) } { none } else { @picks.get(pick) }
 }
 
@@ -110,27 +110,27 @@ pub spec fn History.fits_device(self, device: Device, devices: [Device]) -> Bool
     and (device.id != studio_id or device.acks.size == devices.size)
 }
 
-// The news leaves out only what the peer has seen. That stays true however late it arrives, because
-// a device never forgets what it has seen.
-spec fn History.leaves_no_gaps(self, news: Snapshot, peer: Version) -> Bool {
-  (every pick: Tag { peer.has(pick) or @accounts_for(news, pick) })
-    and @keeps_tombstones(news, peer)
+// What was sent leaves out only what the peer has seen. That stays true however late it arrives,
+// because a device never forgets what it has seen.
+spec fn History.leaves_no_gaps(self, sent: Snapshot, peer: Version) -> Bool {
+  (every pick: Tag { peer.has(pick) or @accounts_for(sent, pick) })
+    and @keeps_tombstones(sent, peer)
 }
 
 // A message has to suit every device that it could be redirected to.
 pub spec fn History.fits_message(self, message: Message, devices: [Device]) -> Bool {
   message.from < message.acks.size <= devices.size
     and message.to < devices.size
-    and @backs(message.news)
+    and @backs(message.snapshot)
     and (every id in 0..devices.size {
-      message.retired.has(id) or @leaves_no_gaps(message.news, devices[id].ledger.seen)
+      message.retired.has(id) or @leaves_no_gaps(message.snapshot, devices[id].ledger.seen)
     })
-    and is_within(message.news.seen, devices[message.from].ledger.seen)
+    and is_within(message.snapshot.seen, devices[message.from].ledger.seen)
     and are_true(message.acks, devices)
     and not message.retired.has(studio_id)
     and not message.retired.has(message.to)
     and every id in message.acks.size..devices.size {
-      message.from != studio_id or is_within(message.news.seen, devices[id].ledger.seen)
+      message.from != studio_id or is_within(message.snapshot.seen, devices[id].ledger.seen)
     }
 }
 
@@ -194,7 +194,7 @@ pub proof fn one_device_steps(
   prove every message: Message {
     if history.fits_message(message, before) { later.fits_message(message, after) }
   } by {
-    ledger_still_fits(history, later, message.news)
+    ledger_still_fits(history, later, message.snapshot)
   }
 }
 

@@ -55,9 +55,9 @@ fn describe_last_sent(network: Network, roster: Roster) -> Text {
   message = network.in_flight[id]
   from = roster.name(message.from)
   to = roster.name(message.to)
-  acked = message.spare()
-  picks = message.news.picks.count_beyond(acked).with_noun("pick", "picks")
-  tombstones = message.news.tombstones.count_beyond(acked).with_noun("tombstone", "tombstones")
+  acked = message.acked_by_recipient()
+  picks = message.snapshot.picks.count_beyond(acked).with_noun("pick", "picks")
+  tombstones = message.snapshot.tombstones.count_beyond(acked).with_noun("tombstone", "tombstones")
   "{from} sends message {id} to {to}, with {picks} and {tombstones}"
 }
 

@@ -144,8 +144,8 @@ pub spec fn Network.counts(self, tag: Tag) -> Bool {
   any id in 0..@devices.size { @is_enrolled(id) and @devices[id].ledger.seen.has(tag) }
 }
 
-// The photo of a pick that counts, unless a removal that counts applies to that pick.
-pub spec fn Network.standing_photo(self, pick: Tag) -> Photo? {
+// A pick is right if it counts, and no removal that counts applies to it.
+pub spec fn Network.photo_if_right(self, pick: Tag) -> Photo? {
   if @counts(pick)
       and not any removal: Tag { @counts(removal) and @history.removes(removal, pick) } {
     @history.picks.get(pick)
@@ -329,7 +329,7 @@ pub fn Network.unpick(edit self, id: DeviceId, photo: Str) -> Tag? {
 
   // A tombstone only goes if every peer has seen its removal.
   prove every peer in 0..@devices.size, tag: Tag {
-    if peer != id and not @devices[id].retired.has(peer) and @devices[id].is_settled(tag) {
+    if peer != id and not @devices[id].retired.has(peer) and @devices[id].is_acked_by_all(tag) {
       before.devices[peer].ledger.seen.has(tag)
     }
   }
@@ -349,7 +349,7 @@ pub fn Network.send(edit self, from: DeviceId, to: DeviceId) -> MessageId {
     @in_flight.get(result) is some(message)
       and message.to == to
       and message.from == from
-      and identical(message.news.seen, @devices[from].ledger.seen)
+      and identical(message.snapshot.seen, @devices[from].ledger.seen)
       and identical(message.acks, @devices[from].acks)
       and identical(message.retired, @devices[from].retired)
   }
@@ -404,7 +404,7 @@ pub fn Network.deliver_copy(edit self, id: MessageId) -> Delivery {
   claim if succeeds and result is :arrived and (old @in_flight).get(id) is some(message) {
     only_changes(message.to, old @devices, @devices) and every tag: Tag {
       @devices[message.to].ledger.seen.has(tag)
-        == ((old @devices)[message.to].ledger.seen.has(tag) or message.news.seen.has(tag))
+        == ((old @devices)[message.to].ledger.seen.has(tag) or message.snapshot.seen.has(tag))
     }
   } else {
     identical(self, old self)

@@ -72,7 +72,7 @@ fn counts(network: Network, tag: Tag) -> Bool {
 fn PickLog.is_right(self, network: Network, photo: Str, tag: Tag) -> Bool {
   proved require @fits(network)
   require @by_photo.has(photo) and @by_photo[photo].has(tag)
-  claim result == (network.standing_photo(tag) is not none)
+  claim result == (network.photo_if_right(tag) is not none)
 
   for removal in @by_photo[photo][tag].tags {
     if counts(network, removal) { return false }
@@ -84,14 +84,14 @@ fn PickLog.is_right(self, network: Network, photo: Str, tag: Tag) -> Bool {
 // The picks that every enrolled device should end up with.
 pub fn PickLog.right_picks(self, network: Network) -> Map<Tag, Photo> {
   proved require @fits(network)
-  claim every tag: Tag { result.get(tag) == network.standing_photo(tag) }
+  claim every tag: Tag { result.get(tag) == network.photo_if_right(tag) }
 
   var right = Map<Tag, Photo>()
   for photo, picks in @by_photo {
     invariant every tag: Tag {
       right.get(tag)
-        == if network.standing_photo(tag) is some(of) and not _rest.has(of) {
-          network.standing_photo(tag)
+        == if network.photo_if_right(tag) is some(of) and not _rest.has(of) {
+          network.photo_if_right(tag)
         } else {
           none
         }
@@ -102,7 +102,7 @@ pub fn PickLog.right_picks(self, network: Network) -> Map<Tag, Photo> {
       invariant every done: Tag {
         right.get(done)
           == if picks.has(done) and not _rest.has(done) {
-            network.standing_photo(done)
+            network.photo_if_right(done)
           } else {
             earlier.get(done)
           }

@@ -41,12 +41,12 @@ fn Simulation.take_step(edit self, step: Step) {
   }
 }
 
-// Whether every enrolled device holds just the picks that should stand, and no tombstones.
+// Whether every enrolled device holds just the right picks, and no tombstones.
 pub fn Simulation.has_converged(self) -> Bool {
   claim if result {
     @network.has_no_tombstones() and every id in 0..@network.devices.size, pick: Tag {
       if @network.is_enrolled(id) {
-        @network.devices[id].ledger.picks.get(pick) == @network.standing_photo(pick)
+        @network.devices[id].ledger.picks.get(pick) == @network.photo_if_right(pick)
       }
     }
   }
