@@ -111,6 +111,25 @@ test "a message holds what its recipient has acknowledged, but doesn't offer it"
   expect offered(Message { ..message, to: 3 }) == (["rings"], [])
 }
 
+// Picks are only left out by the page, and a page holds 32 of a device's tags (tag_map.stet).
+test "a message leaves out a page of picks once every device has acknowledged it" {
+  var ann = Device.new(0, 3), ben = Device.new(1, 3), cy = Device.new(2, 3)
+  for _ in 0..32 { _ = ann.pick("veil") }
+  tell(ann, edit ben)
+  tell(ben, edit ann)
+  _ = ann.pick("rings")
+  expect ann.message_for(ben.id).snapshot.picks.size == 33
+
+  if each(true, false) {
+    tell(ben, edit cy)
+    tell(cy, edit ann)
+  } else {
+    ann.retire(cy.id)
+  }
+
+  expect ann.message_for(ben.id).snapshot.picks.to_map().values() == ["rings"]
+}
+
 test "a tombstone waits for a device that is away, and acknowledgments are passed on" {
   var studio = Device.new(0, 3), ann = Device.new(1, 3), ben = Device.new(2, 3)
   _ = ann.pick("veil")
