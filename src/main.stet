@@ -31,7 +31,7 @@ fn print_script(plan: Plan) {
   plan.for_each_step(step => Console.print(step.line(roster)))
 }
 
-fn main() -> u8 {
+pub fn main() -> u8 {
   // No test can reach this case, since the devices always converge.
   claim every Simulation.run(_) returned simulation { simulation.has_converged() or result == 1 }
 

@@ -1,4 +1,4 @@
-// These tests run the real main on a simulated machine.
+// These tests run the real main on a simulated machine. Mistakes in scripts are in mistakes.tests.
 import server/scenarios { CommandResult, run_command }
 
 const wedding: [u8] = embed "../examples/wedding.txt"
@@ -11,21 +11,6 @@ test "the example ends with Ben's pick on every device, and no tombstones" with 
     result = run_command("play wedding.txt")
     expect result.exit_code == 0 and result.stderr == ""
     expect result.stdout.ends_with("the state is now:\n  studio: veil\n  ann: veil\n  ben: veil\n")
-  })
-}
-
-test "a mistake stops the script, and names its line" with scenarios {
-  with_tool(() => {
-    expect run_command("play", input: "devices ann\npick ann veil\n\npick ben veil\nshow\n")
-      == CommandResult {
-        exit_code: 1,
-        stdout: "ann picks veil (ann:1)\n",
-        stderr: "proofsync: line 4: ben isn't enrolled\n",
-      }
-
-    scenarios.write_file("binary", [u8(0xff)])
-    expect run_command("play binary")
-      == CommandResult { exit_code: 1, stderr: "proofsync: line 1: the line isn't UTF-8\n" }
   })
 }
 
@@ -146,103 +131,6 @@ test "a run that retired a device only speaks for the enrolled ones" with scenar
   })
 }
 
-test "a used name and a sync with a retired device are mistakes" with scenarios {
-  with_tool(() => {
-    reused = """
-      devices studio phone
-      pick phone veil
-      sync phone studio
-      retire phone
-      enroll phone2
-      pick phone2 cake
-      enroll phone
-      """
-    reused_told = """
-      phone picks veil (phone:1)
-      phone and studio sync
-        studio gains veil
-      studio retires phone
-      studio enrolls phone2
-        phone2 gains veil
-      phone2 picks cake (phone2:1)
-
-      """
-    expect run_command("play", input: reused) == CommandResult {
-      exit_code: 1,
-      stdout: reused_told,
-      stderr: "proofsync: line 7: the name phone has been used already\n",
-    }
-
-    synced = """
-      devices studio ann tablet
-      retire tablet
-      pick tablet veil
-      sync tablet ann
-      sync ann studio
-      sync tablet ann
-      """
-    synced_told = """
-      studio retires tablet
-      tablet picks veil (tablet:1)
-      tablet and ann sync
-        ann gains veil
-      ann and studio sync
-        ann hears that tablet is retired
-        studio gains veil
-
-      """
-    expect run_command("play", input: synced) == CommandResult {
-      exit_code: 1,
-      stdout: synced_told,
-      stderr: "proofsync: line 6: ann has heard that tablet is retired\n",
-    }
-  })
-}
-
-test "a redirect to the sender, to a retired device or too late is a mistake" with scenarios {
-  (steps, told, mistake) = each(
-    (
-      "send ann ben\nredirect 1 ann\n",
-      "ann sends message 1 to ben, with 0 picks and 0 tombstones\n",
-      "line 3: a message can't go back to its sender, ann",
-    ),
-    (
-      "send ann studio\nretire ben\nredirect 1 ben\n",
-      "ann sends message 1 to studio, with 0 picks and 0 tombstones\nstudio retires ben\n",
-      "line 4: ben is retired",
-    ),
-    (
-      "send ann ben\nredirect 1 studio\nlose 1\nredirect 1 ben\n",
-      "ann sends message 1 to ben, with 0 picks and 0 tombstones\n"
-        + "message 1 from ann now goes to studio\nmessage 1 is lost\n",
-      "line 5: message 1 isn't in flight",
-    ),
-  )
-  with_tool(() => {
-    expect run_command("play", input: "devices studio ann ben\n{steps}")
-      == CommandResult { exit_code: 1, stdout: told, stderr: "proofsync: {mistake}\n" }
-  })
-}
-
-test "a proof's number that stands apart from its name is a mistake" with scenarios {
-  (steps, told, mistake) = each(
-    (
-      "pick ann veil\npick ann IMG #12\npick ann IMG #13\nshow\n",
-      "ann picks veil (ann:1)\n",
-      "line 3: a photo's name is one word, so #12 can't follow IMG",
-    ),
-    (
-      "pick ann IMG\nunpick ann IMG\t#7b # the blurred one\nshow\n",
-      "ann picks IMG (ann:1)\n",
-      "line 3: a photo's name is one word, so #7b can't follow IMG",
-    ),
-  )
-  with_tool(() => {
-    expect run_command("play", input: "devices studio ann\n{steps}")
-      == CommandResult { exit_code: 1, stdout: told, stderr: "proofsync: {mistake}\n" }
-  })
-}
-
 test "a script in a file is played, and a pick that was made offline beats a removal"
     with scenarios {
   script = """
@@ -281,49 +169,6 @@ test "a script in a file is played, and a pick that was made offline beats a rem
   with_tool(() => {
     scenarios.write_file("scripts/train.txt", script)
     expect run_command("play scripts/train.txt") == CommandResult { stdout: told }
-  })
-}
-
-test "steps that come to nothing are told, but a pick on a crashed device is a mistake"
-    with scenarios {
-  script = """
-    devices studio ann
-    unpick ann veil
-    pick studio veil
-    send studio ann
-    offline ann
-    crash ann
-    restart ann
-    repeat 1
-    online ann
-    crash ann
-    deliver 1
-    show
-    pick ann cake
-
-    """
-  told = """
-    ann has no pick of veil to remove
-    studio picks veil (studio:1)
-    studio sends message 1 to ann, with 1 pick and 0 tombstones
-    ann goes offline
-    ann crashes
-    ann restarts
-    a copy of message 1 is lost, since ann is away
-    ann comes online
-    ann crashes
-    message 1 is lost, since ann is away
-    the state is now:
-      studio: veil
-      ann (crashed): no favorites
-
-    """
-  with_tool(() => {
-    expect run_command("play", input: script) == CommandResult {
-      exit_code: 1,
-      stdout: told,
-      stderr: "proofsync: line 13: ann has crashed, and hasn't restarted\n",
-    }
   })
 }
 
