@@ -1,9 +1,17 @@
+// These go through a whole Simulation, so they also test pick_log.stet, tally.stet and
+// summary.stet.
+import ./chaos { DeviceCount }
 import ./scale { Scale }
 import ./summary { summarize }
 
+fn after_steps(devices: DeviceCount, steps: [Step]) -> Simulation {
+  var simulation = Simulation.new(Plan { devices })
+  for step in steps { simulation.take_step(step) }
+  simulation
+}
+
 test "devices that differ, or still hold a tombstone, haven't converged" {
-  var simulation = Simulation { plan: Plan { devices: 2 }, network: Network.new(2) }
-  simulation.take_step(:pick(0, "veil"))
+  var simulation = after_steps(2, [:pick(0, "veil")])
   expect not simulation.has_converged()
   expect summarize(simulation)[5..] == [
     "THE DEVICES DID NOT CONVERGE",
@@ -22,8 +30,7 @@ test "devices that differ, or still hold a tombstone, haven't converged" {
 // The devices can't go wrong, so these tests stand in for a fault by going behind the simulation's
 // back.
 test "devices that have all lost a pick haven't converged, even if the photo is still a favorite" {
-  var simulation = Simulation { plan: Plan { devices: 2 }, network: Network.new(2) }
-  simulation.take_step(:pick(0, "veil"))
+  var simulation = after_steps(2, [:pick(0, "veil")])
   _ = simulation.network.unpick(0, "veil")
   simulation.take_step(:pick(1, "veil"))
   simulation.take_step(:settle)
@@ -38,9 +45,7 @@ test "devices that have all lost a pick haven't converged, even if the photo is 
 }
 
 test "devices that have all got a removed pick back haven't converged" {
-  var simulation = Simulation { plan: Plan { devices: 2 }, network: Network.new(2) }
-  simulation.take_step(:pick(0, "veil"))
-  simulation.take_step(:settle)
+  var simulation = after_steps(2, [:pick(0, "veil"), :settle])
   before = simulation.network
   simulation.take_step(:unpick(1, "veil"))
   simulation.network = before
@@ -55,20 +60,11 @@ test "devices that have all got a removed pick back haven't converged" {
 }
 
 test "a pick that beat a simultaneous removal is expected on every device" {
-  var simulation = Simulation { plan: Plan { devices: 2 }, network: Network.new(2) }
-  for step in [Step.pick(0, "veil"), :settle, :pick(0, "veil"), :unpick(1, "veil"), :settle] {
-    simulation.take_step(step)
-  }
-
+  simulation =
+    after_steps(2, [:pick(0, "veil"), :settle, :pick(0, "veil"), :unpick(1, "veil"), :settle])
   expect simulation.has_converged()
   expect summarize(simulation)[5..]
     == ["All devices agree on 1 favorite, and no tombstones are left.", "  veil"]
-}
-
-fn after_steps(steps: [Step]) -> Simulation {
-  var simulation = Simulation { plan: Plan { devices: 3 }, network: Network.new(3) }
-  for step in steps { simulation.take_step(step) }
-  simulation
 }
 
 test "a retired device's changes count just if they have reached one that is still enrolled" {
@@ -79,7 +75,7 @@ test "a retired device's changes count just if they have reached one that is sti
     ([:sync(2, 1), :sync(1, 0), :retire(1)], ["cake"]),
   )
   start: List<Step> = [:pick(0, "veil"), :settle, :retire(2), :unpick(2, "veil"), :pick(2, "cake")]
-  simulation = after_steps(start + ending + [Step.settle])
+  simulation = after_steps(3, start + ending + [Step.settle])
   expect simulation.has_converged()
     and simulation.log.right_picks(simulation.network).values() == favorites
   expect summarize(simulation)[5]
@@ -87,7 +83,7 @@ test "a retired device's changes count just if they have reached one that is sti
 }
 
 test "a pick stays removed if either of two removals counts" {
-  simulation = after_steps([
+  simulation = after_steps(3, [
     :pick(0, "veil"),
     :settle,
     :unpick(1, "veil"),
@@ -99,7 +95,7 @@ test "a pick stays removed if either of two removals counts" {
 }
 
 test "a retired device's pick is expected everywhere once one enrolled device has it" {
-  simulation = after_steps([:retire(2), :pick(2, "veil"), :sync(2, 1)])
+  simulation = after_steps(3, [:retire(2), :pick(2, "veil"), :sync(2, 1)])
   expect summarize(simulation)[5..] == [
     "THE DEVICES DID NOT CONVERGE",
     "studio: no favorites",
@@ -110,7 +106,7 @@ test "a retired device's pick is expected everywhere once one enrolled device ha
 }
 
 test "a refusal isn't an arrival, and ignores no stale pick" {
-  simulation = after_steps([
+  simulation = after_steps(3, [
     :pick(2, "veil"),
     :send(2, 0),
     :send(2, 0),
@@ -178,7 +174,6 @@ test "while every message is lost, no tombstone goes" {
 }
 
 test "a message that arrived once is neither lost nor repeated, whatever became of its copy" {
-  var simulation = Simulation { plan: Plan { devices: 2 }, network: Network.new(2) }
-  for step in [Step.send(0, 1), :repeat(1), :lose(1)] { simulation.take_step(step) }
+  simulation = after_steps(2, [:send(0, 1), :repeat(1), :lose(1)])
   expect summarize(simulation)[1] == "messages:    1 sent, 0 lost, 0 repeated"
 }
