@@ -1,22 +1,63 @@
 # proofsync
 
-Sync rules for devices that pick favorite photos offline, with a simulated network to run them on.
-A pick beats a simultaneous removal, and a removed choice never comes back. Devices can join
-partway through, and one that is lost can be retired.
+A photographer and her clients choose their favorites from a session's proofs, the preview shots. They
+do it on several devices, which are often offline. This program has the rules by which those devices
+come to agree. If one person picks a photo while another removes it, the pick wins, and a removed
+choice never comes back unless someone picks it again.
 
-## Running it
+The program doesn't connect real devices. It runs their rules on a simulated network, which loses,
+delays and repeats messages while devices crash and restart. It's for whoever builds such an app for
+the photographer, or wants to see what would become of her clients' choices.
 
-    stet build                              # writes tmp/main
-    tmp/main play examples/wedding.txt      # play a script, and tell what each step did
-    tmp/main simulate --seed 7 --loss 40    # make up a run full of faults, and sum it up
-    tmp/main script --seed 7 --loss 40 | tmp/main play    # the same run, step by step
+Every pick and removal gets a unique *tag*, such as `ann:1`. Unpicking a photo leaves a *tombstone*,
+which is a record of the removal that names just the picks of that photo that the device held. A device
+keeps a tombstone until every other device has *acknowledged* it, by letting it be known that it has
+seen the removal.
 
-`tmp/main simulate --help` lists the options. `--enroll N` and `--retire N` spread that many of each
-step over the run. A made-up run ends with every device coming back and the enrolled ones catching
-up, and only then do the last delayed messages arrive. `simulate` then checks that every enrolled
-device holds just the picks that the changes that count leave standing, and no tombstones. If not, the
-run hasn't converged, and it names each pick that a device lacks or shouldn't have. A retired device
-may end with other favorites, and with tombstones.
+## Playing a script
+
+The main job is `play`, which runs a script and tells what each step did. In examples/train.txt, Ann
+picks the veil while she is offline, and meanwhile the photographer removes it at the studio:
+
+    devices studio ann
+    pick studio veil
+    sync studio ann
+    offline ann
+    pick ann veil
+    unpick studio veil
+    show
+    online ann
+    sync ann studio
+    show
+
+Build the program, and play that script:
+
+    stet build
+    tmp/main play examples/train.txt
+
+Ann's pick wins, and the tombstone goes once she has acknowledged it:
+
+    studio picks veil (studio:1)
+    studio and ann sync
+      ann gains veil
+    ann goes offline
+    ann picks veil (ann:1)
+    studio unpicks veil (studio:2)
+    the state is now:
+      studio: no favorites
+        tombstone studio:2 for veil waits for ann
+      ann (offline): veil
+    ann comes online
+    ann and studio sync
+      studio gains veil
+      studio discards tombstone studio:2
+    the state is now:
+      studio: veil
+      ann: veil
+
+A longer story is in examples/wedding.txt.
+
+## Writing a script
 
 A script has one step on each line. Names are single words, and a word that begins with `#` starts a
 comment. But on a `pick` or `unpick` line, it's a mistake if the word right after the photo begins with
@@ -40,17 +81,38 @@ first mistake, after it has told the steps before it.
 | `settle` | So do all the enrolled devices that are running and online. |
 | `show` | Prints the favorites, the tombstones and the messages in flight. |
 
+## Making up a run
+
+    tmp/main simulate --seed 7 --loss 40                  # make up a run full of faults, and sum it up
+    tmp/main script --seed 7 --loss 40 | tmp/main play    # tell the same run step by step
+
+`tmp/main simulate --help` lists the options. `--enroll N` and `--retire N` spread that many of each
+step over the run. A made-up run ends with every device coming back and the enrolled ones catching
+up, and only then do the last delayed messages arrive. `simulate` then checks that every enrolled
+device holds just the picks that it should, and no tombstones. If not, the run hasn't *converged*, and
+it names each pick that a device lacks or shouldn't have. A retired device may end with other
+favorites, and with tombstones.
+
+**Warning:** `--repeats 100 --loss 0` repeats every message until the run ends, so even 20,000 ticks
+take about ten seconds.
+
+## Exit codes
+
 The exit code is 1 for a mistake in a script, such as a pick on a crashed device, or for a simulation
 that doesn't converge. It's 2 for a wrong option or a file that can't be read. Retiring more clients
 than a run ever has is a wrong option.
 
 ## Joining, and losing a device
 
-Others hear of an enrollment or a retirement from any message whose sender had heard of it. They can
+The studio can enroll a newcomer partway through, and can retire a device that is lost or replaced.
+Word of either is called *news*. Others hear it from any message whose sender had heard it. They can
 send to a newcomer before that. A retired device doesn't know, and carries on. A device that hasn't
 heard treats it as usual. One that has heard refuses its messages, and it's a mistake for it to `send`
 to that device or `sync` with it. So a retired device's pick or removal *counts* just if it has reached
 a device that is still enrolled. An enrolled device's always counts.
+
+**Warning:** retiring a phone drops the choices that it hasn't passed on. So a phone that still works
+should `sync` before it's retired.
 
 - A device that is wiped, or restored from a backup, must be retired, and enrolled under a new name.
 - The studio can't be retired or replaced.
@@ -59,7 +121,8 @@ a device that is still enrolled. An enrolled device's always counts.
 
 ## How it works
 
-The rules are in src/device.stet, which knows nothing of the simulation.
+The rules are in src/device.stet, which knows nothing of the simulation. AGENTS.md says where the rest
+of the code and the tests are.
 
 - Each device numbers its own picks and removals, which gives tags such as `ann:3`. A photo is a
   favorite while it has a pick that hasn't been removed. A tombstone names the picks of that photo
@@ -81,7 +144,9 @@ The rules are in src/device.stet, which knows nothing of the simulation.
 - Picks, tombstones, acknowledgments and news are all on a device's disk, so a crash loses none of them.
   The simulation assumes that a save is all or nothing, and that a disk is never lost or rolled back.
 
-It's made for tens of devices. These are rough times and sizes:
+## Time and memory
+
+The program is made for tens of devices. These are rough times and sizes:
 
 | Job | Time | Memory |
 |-|-|-|
@@ -104,10 +169,11 @@ Some costs grow faster than the job:
 
 ## What's proved
 
-These hold for any number of devices, after any run of picks, removals, enrollments, retirements,
+`stet prove` checks the statements below for every possible run, and not just for some examples.
+
+They hold for any number of devices, after any run of picks, removals, enrollments, retirements,
 outages, crashes, and lost, late, repeated or redirected messages. They're in src/network.stet and
-src/guarantees.stet, unless another file is named. A *change* is a pick or a removal, and *news* is
-word of an enrollment or a retirement.
+src/guarantees.stet, unless another file is named. A *change* is a pick or a removal.
 
 - No tag is used twice.
 - Only a `pick` step makes a pick, and only an `unpick` step makes a removal. No crash, outage or
@@ -144,23 +210,26 @@ word of an enrollment or a retirement.
   all the enrolled devices and no others, there and back twice, with no other step in between
   (src/recovery.stet).
 - `simulate` only finds that a run has converged if it ended with the right picks and no tombstones
-  on every enrolled device, and otherwise it exits with 1 (src/simulation.stet and src/main.stet).
+  on every enrolled device, and otherwise it exits with 1 (src/pick_log.stet, src/simulation.stet and
+  src/main.stet).
 
 The proofs cover steps that return. That device numbers are in range, and that counts don't overflow,
 is checked at run time. That a save is all or nothing, and that no disk is lost, is assumed.
 
 ## What's only tested
 
-- Just when a tombstone goes, if messages travel in some other order or faults keep happening. Tests
-  compare one to eight devices with a plain model that never forgets a change, and expect exactly its
-  picks, tombstones and news after every step.
-- That a made-up run has the delays, rates of faults, enrollments and retirements that its options ask
-  for, and that its last messages arrive after the enrolled devices' tombstones are gone. That it
-  converges is checked on every run of `simulate`, but only at the end, and that check trusts each
-  device's counts of what it has seen.
-- That a message stays in flight until `deliver` or `lose` names it, and is gone after that.
-- That each step of a script, other than `pick` and `unpick`, calls the right one of the proved rules.
-- Reading scripts, including that a photo's name is never cut short before a `#` and a digit, and that
-  no name is used twice.
-- All that is printed, including the order of the news, of tombstones and of ignored picks.
-- Time and memory.
+`stet test --scripts` checks these on examples and on generated runs. No proof covers them.
+
+- A tombstone goes at just the right step, even if messages travel in some other order or faults keep
+  happening. Tests compare one to eight devices with a plain model that never forgets a change, and
+  expect exactly its picks, tombstones and news after every step.
+- A made-up run has the delays, rates of faults, enrollments and retirements that its options ask for,
+  and its last messages arrive after the enrolled devices' tombstones are gone. Every run of `simulate`
+  checks that it converged, but only at the end, and that check trusts each device's counts of what it
+  has seen.
+- A message stays in flight until `deliver` or `lose` names it, and is gone after that.
+- Each step of a script, other than `pick` and `unpick`, calls the right one of the proved rules.
+- Scripts are read as described above. In particular, a photo's name is never cut short before a `#`
+  and a digit, and no device's name is used twice.
+- What is printed is right, including the order of the news, of tombstones and of ignored picks.
+- Large jobs stay within limits on time and memory, which are looser than the figures above.

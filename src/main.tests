@@ -1,11 +1,12 @@
 // These tests run the real main on a simulated machine. Mistakes in scripts are in mistakes.tests.
 import server/scenarios { CommandResult, run_command }
 
+const train: [u8] = embed "../examples/train.txt"
 const wedding: [u8] = embed "../examples/wedding.txt"
 
 fn with_tool(scene: fn()) { scenarios.run(main, autostart: false, scene) }
 
-test "the example ends with Ben's pick on every device, and no tombstones" with scenarios {
+test "the wedding ends with Ben's pick on every device, and no tombstones" with scenarios {
   with_tool(() => {
     scenarios.write_file("wedding.txt", wedding)
     result = run_command("play wedding.txt")
@@ -131,21 +132,7 @@ test "a run that retired a device only speaks for the enrolled ones" with scenar
   })
 }
 
-test "a script in a file is played, and a pick that was made offline beats a removal"
-    with scenarios {
-  script = """
-    devices studio ann
-    pick studio veil
-    sync studio ann
-    offline ann
-    pick ann veil
-    unpick studio veil
-    show
-    online ann
-    sync ann studio
-    show
-
-    """
+test "README.md's script prints what README.md shows" with scenarios {
   told = """
     studio picks veil (studio:1)
     studio and ann sync
@@ -167,7 +154,7 @@ test "a script in a file is played, and a pick that was made offline beats a rem
 
     """
   with_tool(() => {
-    scenarios.write_file("scripts/train.txt", script)
+    scenarios.write_file("scripts/train.txt", train)
     expect run_command("play scripts/train.txt") == CommandResult { stdout: told }
   })
 }
