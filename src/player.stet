@@ -39,6 +39,10 @@ fn Stage.play(edit self, step: Step) -> List<Text> {
   watches = @watches_for(step)
   outcome = @run(step)
   var lines = describe_step(step, outcome, @network, @roster)
+
+  // A message that didn't arrive changed nothing, and it takes time for a watch to find that out.
+  if outcome is :carried(receipt) and receipt.delivery is not :arrived { return lines }
+
   for watch in watches { lines.append(watch.describe_changes(@network, @roster)) }
   lines
 }
