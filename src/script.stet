@@ -221,6 +221,8 @@ pub fn Step.run(self, edit network: Network) -> Outcome {
 fn carry_copy(edit network: Network, id: MessageId) -> Receipt {
   delivery = network.deliver_copy(id)
   message = network.in_flight[id]
+
+  // It's safe to ask afterwards, since a message never removes a pick that it offers.
   stale_picks = if delivery is :arrived {
     network.devices[message.to].stale_picks(message)
   } else {
